@@ -1,5 +1,25 @@
 // Short ways to write the values that tests need.
+import json
 import ./names { Name }
+import ./rules { Rules }
+
+pub const rules_json = `
+  {
+    "members": ["Ann", "Bo", "Cy"],
+    "voting": {
+      "quorum": 2,
+      "rounds": [
+        {"accept_percent": 100, "reject_percent": 100},
+        {"accept_percent": 60, "reject_percent": 60}
+      ]
+    },
+    "review_list": ["Smew", "Hoopoe"],
+    "common_species": ["Robin"],
+    "counting": {"years": 3, "remove_at": 2, "restore_below": 1}
+  }
+  `
+
+pub fn sample_rules() -> Rules { json.decode_strict<Rules>(rules_json) }
 
 pub fn name(text: Str) -> Name { Name.of(text) else panic("a test's name is valid") }
 
