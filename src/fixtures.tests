@@ -1,5 +1,6 @@
 // Short ways to write the values that tests need.
 import json
+import time { Date }
 import ./names { Name }
 import ./rules { Rules }
 
@@ -25,3 +26,5 @@ pub fn name(text: Str) -> Name { Name.of(text) else panic("a test's name is vali
 
 // Makes a name of each word.
 pub fn name_list(words: Str) -> List<Name> { words.words().map(word => name(word)) }
+
+pub fn date(text: Str) -> Date { Date.parse(text) else panic("a test's date is valid") }

@@ -1,0 +1,9 @@
+// The reasons why something in a history doesn't count.
+
+pub table Refusal  | message: Str {
+  own_sighting     | "nobody votes on their own sighting"
+  not_a_member     | "that person isn't on the committee"
+  not_under_review | "that report needs no review"
+  already_decided  | "that report has been decided"
+  wrong_round      | "that round isn't the open one"
+}

@@ -1,0 +1,125 @@
+// One report, and its rounds of voting.
+//
+// Where a method takes a `panel`, that's the sitting members who have no conflict through another
+// report. A report knows its own observers, and keeps them out itself.
+import time { Date }
+import ./names { Name }
+import ./refusals { Refusal }
+import ./rules { Outcome, Tally, Voting }
+
+pub type Vote = accept | reject
+pub type Status = unreviewed | voting | accepted | rejected
+pub data Round { ended: Date, tally: Tally, outcome: Outcome }
+
+pub type Report {
+  pub readonly id: Name,
+  pub readonly seen: Date,
+  pub readonly observers: List<Name>,
+  pub readonly status: Status,
+  // By the member's key. These are the open round's, or else those that decided the report.
+  pub readonly ballots: Map<Text, Vote> = Map(),
+  pub readonly past_rounds: List<Round> = [],
+  pub readonly splits: Size = 0,
+}
+  // Nobody's vote counts on their own sighting.
+  claim every observer in @observers { not @ballots.has(observer.key) }
+  // A report isn't accepted by a vote unless somebody else voted for it.
+  claim if @status is :accepted { @ballots.values().count(vote => vote is :accept) > 0 }
+
+pub fn Report.new(id: Name, seen: Date, observers: [Name], needs_review: Bool) -> Report {
+  Report { id, seen, observers, status: if needs_review { :voting } else { :unreviewed } }
+}
+
+pub fn Report.open_round(self) -> Int? {
+  if @status is :voting { @past_rounds.size + 1 } else { none }
+}
+
+pub fn Report.tally(self) -> Tally {
+  claim result.accepts == @ballots.values().count(vote => vote is :accept)
+  claim result.accepts + result.rejects == @ballots.size
+
+  accepts = @ballots.values().count(vote => vote is :accept)
+  Tally { accepts, rejects: @ballots.size - accepts }
+}
+
+pub fn Report.may_vote(self, member: Name) -> Bool { not member.is_among(@observers) }
+
+pub fn Report.is_owed_by(self, member: Name) -> Bool {
+  @status is :voting and @may_vote(member) and not @ballots.has(member.key)
+}
+
+fn Report.check_open(self) {
+  match @status {
+    :voting => {}
+    :unreviewed => fail Refusal.not_under_review
+    :accepted | :rejected => fail Refusal.already_decided
+  }
+}
+
+// Records a ballot, in place of any that the member has cast in this round. If it names a round, it
+// counts only in that one.
+pub fn Report.cast(edit self, member: Name, vote: Vote, round: Int?) {
+  claim succeeds
+    == (old @status is :voting
+      and (old self).may_vote(member)
+      and (round is none or round == (old self).open_round()))
+  claim if succeeds { @ballots.get(member.key) == vote }
+  claim every other: Text {
+    other == member.key or @ballots.get(other) == (old @ballots).get(other)
+  }
+
+  claim if fails { identical(self, old self) }
+
+  @check_open()
+  if member.is_among(@observers) { fail Refusal.own_sighting }
+  if round is not none and round != @open_round() { fail Refusal.wrong_round }
+  @ballots[member.key] = vote
+}
+
+// Withdraws the open round's ballots from people who are no longer on the panel.
+fn Report.keep_ballots_of(edit self, panel: [Name]) {
+  require @status is :voting
+
+  @ballots.retain((key, _) => panel.any(member => member.key == key))
+}
+
+fn Report.close_if_complete(edit self, panel: [Name], voting: Voting, today: Date) {
+  require @status is :voting
+
+  spec is_complete = (old @ballots).size >= voting.quorum and every member in panel {
+    (old @ballots).has(member.key) or member.is_among(old @observers)
+  }
+
+  claim if is_complete {
+    match voting.outcome(old @splits, (old self).tally()) {
+      :accepted => @status is :accepted
+      :rejected => @status is :rejected
+      :split => @status is :voting and @ballots.is_empty() and @splits == old @splits + 1
+    }
+  } else {
+    identical(self, old self)
+  }
+
+  if @ballots.size < voting.quorum or panel.any(member => @is_owed_by(member)) { return }
+  tally = @tally()
+  outcome = voting.outcome(@splits, tally)
+  @past_rounds.push(Round { ended: today, tally, outcome })
+  match outcome {
+    :accepted => @status = :accepted
+    :rejected => @status = :rejected
+    :split => {
+      @splits += 1
+      @ballots.clear()
+    }
+  }
+}
+
+// Closes the open round if nobody owes a vote and there's a quorum. Call it whenever the ballots or
+// the panel may have changed.
+pub fn Report.settle(edit self, panel: [Name], voting: Voting, today: Date) {
+  claim (@status is :unreviewed) == (old @status is :unreviewed)
+
+  if @status is not :voting { return }
+  @keep_ballots_of(panel)
+  @close_if_complete(panel, voting, today)
+}
