@@ -5,24 +5,27 @@
 import time { Date }
 import ./names { Name }
 import ./refusals { Refusal }
-import ./rules { Outcome, Tally, Voting }
+import ./rules { Tally, Voting }
 
 pub type Vote = accept | reject
 pub type Status = unreviewed | voting | accepted | rejected
-pub data Round { ended: Date, tally: Tally, outcome: Outcome }
+pub type Ending = accepted | rejected | split | set_aside
+pub data Round { ended: Date, tally: Tally, ending: Ending }
 
 pub type Report {
   pub readonly id: Name,
   pub readonly seen: Date,
   pub readonly observers: List<Name>,
+  pub readonly recused: List<Name> = [],
   pub readonly status: Status,
   // By the member's key. These are the open round's, or else those that decided the report.
   pub readonly ballots: Map<Text, Vote> = Map(),
   pub readonly past_rounds: List<Round> = [],
-  pub readonly splits: Size = 0,
+  pub readonly splits: Size = 0,  // since the latest evidence
 }
   // Nobody's vote counts on their own sighting.
   claim every observer in @observers { not @ballots.has(observer.key) }
+  claim every member in @recused { not @ballots.has(member.key) }
   // A report isn't accepted by a vote unless somebody else voted for it.
   claim if @status is :accepted { @ballots.values().count(vote => vote is :accept) > 0 }
 
@@ -42,7 +45,9 @@ pub fn Report.tally(self) -> Tally {
   Tally { accepts, rejects: @ballots.size - accepts }
 }
 
-pub fn Report.may_vote(self, member: Name) -> Bool { not member.is_among(@observers) }
+pub fn Report.may_vote(self, member: Name) -> Bool {
+  not member.is_among(@observers) and not member.is_among(@recused)
+}
 
 pub fn Report.is_owed_by(self, member: Name) -> Bool {
   @status is :voting and @may_vote(member) and not @ballots.has(member.key)
@@ -72,8 +77,37 @@ pub fn Report.cast(edit self, member: Name, vote: Vote, round: Int?) {
 
   @check_open()
   if member.is_among(@observers) { fail Refusal.own_sighting }
+  if member.is_among(@recused) { fail Refusal.recused }
   if round is not none and round != @open_round() { fail Refusal.wrong_round }
   @ballots[member.key] = vote
+}
+
+// The member stands aside for good, and withdraws any ballot in the open round.
+pub fn Report.recuse(edit self, member: Name) {
+  claim succeeds == (old @status is :voting)
+  claim if succeeds { member.is_among(@recused) } else { identical(self, old self) }
+
+  @check_open()
+  _ = @ballots.swap_remove(member.key)
+  if not member.is_among(@recused) { @recused.push(member) }
+}
+
+// New evidence starts the voting again, even on a report that was decided. It may show that more
+// people shared the sighting, who are observers from then on.
+pub fn Report.add_evidence(edit self, observers: [Name], today: Date) {
+  claim @status == if old @status is :unreviewed { Status.unreviewed } else { Status.voting }
+  claim @ballots.is_empty() and @splits == 0
+  claim @observers == old @observers + observers
+
+  if @status is :voting and not @ballots.is_empty() { @record_round(today, :set_aside) }
+  if @status is not :unreviewed { @status = :voting }
+  @ballots.clear()
+  @splits = 0
+  @observers.extend(observers)
+}
+
+fn Report.record_round(edit self, ended: Date, ending: Ending) {
+  @past_rounds.push(Round { ended, tally: @tally(), ending })
 }
 
 // Withdraws the open round's ballots from people who are no longer on the panel.
@@ -87,7 +121,7 @@ fn Report.close_if_complete(edit self, panel: [Name], voting: Voting, today: Dat
   require @status is :voting
 
   spec is_complete = (old @ballots).size >= voting.quorum and every member in panel {
-    (old @ballots).has(member.key) or member.is_among(old @observers)
+    (old @ballots).has(member.key) or not (old self).may_vote(member)
   }
 
   claim if is_complete {
@@ -101,13 +135,17 @@ fn Report.close_if_complete(edit self, panel: [Name], voting: Voting, today: Dat
   }
 
   if @ballots.size < voting.quorum or panel.any(member => @is_owed_by(member)) { return }
-  tally = @tally()
-  outcome = voting.outcome(@splits, tally)
-  @past_rounds.push(Round { ended: today, tally, outcome })
-  match outcome {
-    :accepted => @status = :accepted
-    :rejected => @status = :rejected
+  match voting.outcome(@splits, @tally()) {
+    :accepted => {
+      @record_round(today, :accepted)
+      @status = :accepted
+    }
+    :rejected => {
+      @record_round(today, :rejected)
+      @status = :rejected
+    }
     :split => {
+      @record_round(today, :split)
       @splits += 1
       @ballots.clear()
     }

@@ -33,7 +33,7 @@ test "a split vote goes around again, and everyone votes afresh" {
   expect report.cast(name("Cy"), :accept, 1) fails :wrong_round
   report.vote("Ann Bo", :accept)
   report.vote("Cy", :reject)
-  expect report.past_rounds.map(round => round.outcome) == [:split, :accepted]
+  expect report.past_rounds.map(round => round.ending) == [:split, :accepted]
 }
 
 test "a second ballot replaces the first" {
@@ -68,4 +68,42 @@ test "a report that needs no review takes no ballots" {
   var report = Report.new(name("R1"), date("2020-01-01"), name_list("Di"), false)
   expect report.vote("Ann", :reject) fails :not_under_review
   expect not report.is_owed_by(name("Ann"))
+}
+
+test "a recusal withdraws a ballot, and outlasts new evidence" {
+  var report = report_by("Di")
+  report.vote("Ann", :reject)
+  report.recuse(name("Ann"))
+  report.vote("Bo Cy", :accept)
+  expect report.status == :accepted
+  expect report.recuse(name("Bo")) fails :already_decided
+  report.add_evidence([], date("2020-03-01"))
+  expect report.vote("Ann", :reject) fails :recused
+}
+
+test "evidence reopens a rejected report, with all of its rounds" {
+  var report = report_by("Di")
+  report.vote("Ann Bo Cy", :reject)
+  report.add_evidence([], date("2020-02-01"))
+  report.vote("Ann Bo", :accept)
+  report.vote("Cy", :reject)
+  expect report.past_rounds.map(round => round.ending) == [:rejected, :split]
+}
+
+test "evidence sets a round aside only if somebody has voted in it" {
+  var report = report_by("Di")
+  report.add_evidence([], date("2020-02-01"))
+  expect report.open_round() == 1
+  report.vote("Ann", :reject)
+  report.add_evidence([], date("2020-02-01"))
+  expect report.past_rounds.map(round => round.ending) == [:set_aside]
+  expect report.is_owed_by(name("Ann"))
+}
+
+test "a member who turns out to have been there loses the vote that they cast" {
+  var report = report_by("Di")
+  report.vote("Ann Bo Cy", :accept)
+  report.add_evidence(name_list("Ann"), date("2020-02-01"))
+  expect report.status == :voting
+  expect report.vote("Ann", :accept) fails :own_sighting
 }
