@@ -1,0 +1,93 @@
+// Which of a species' reports are of the same bird. Reports go by their positions.
+
+pub type Birds {
+  // One for each report. Two reports are of the same bird if they have the same label.
+  pub readonly labels: List<Int> = [],
+  unused_label: Int = 0,
+}
+  claim every label in @labels { label < @unused_label }
+
+pub fn Birds.new() -> Birds { Birds {} }
+
+pub fn Birds.are_same(self, a: Int, b: Int) -> Bool { @labels[a] == @labels[b] }
+
+// Lists the reports of the same bird as this one, including itself.
+pub fn Birds.reports_with(self, report: Int) -> List<Int> {
+  var reports = List<Int>()
+  wanted = @labels[report]
+  for at, label in @labels {
+    if label == wanted { reports.push(at) }
+  }
+
+  reports
+}
+
+// A new report is of a bird of its own.
+pub fn Birds.add_report(edit self) {
+  claim @labels == old @labels + [old @unused_label]
+
+  @labels.push(@unused_label)
+  @unused_label += 1
+}
+
+// Makes one bird of these reports, and of all that were already grouped with any of them.
+pub fn Birds.merge(edit self, reports: [Int]) {
+  require every report in reports { 0 <= report < @labels.size }
+
+  claim @labels.size == old @labels.size
+  claim every a in 0..@labels.size {
+    every b in 0..@labels.size {
+      @are_same(a, b)
+        == ((old self).are_same(a, b)
+          or (reports.any(report => (old self).are_same(a, report))
+            and reports.any(report => (old self).are_same(b, report))))
+    }
+  }
+
+  @labels = @labels.map(label => {
+    if reports.any(report => @labels[report] == label) { @unused_label } else { label }
+  })
+
+  @unused_label += 1
+}
+
+// Makes the report a bird of its own again. The rest of its group stays together.
+pub fn Birds.separate(edit self, report: Int) {
+  claim @labels.size == old @labels.size
+  claim every a in 0..@labels.size {
+    every b in 0..@labels.size {
+      @are_same(a, b) == if a == report or b == report { a == b } else { (old self).are_same(a, b) }
+    }
+  }
+
+  @labels[report] = @unused_label
+  @unused_label += 1
+}
+
+// Counts the birds that have a chosen report.
+pub fn Birds.count(self, is_chosen: [Bool]) -> Size {
+  require is_chosen.size == @labels.size
+
+  // Each bird counts once, for the first of its chosen reports.
+  claim result == range_list(0, is_chosen.size).count(at => @is_first_chosen(is_chosen, at))
+
+  var counted = Set<Int>()
+  for at, label in @labels {
+    invariant every other: Int {
+      counted.has(other)
+        == any earlier in 0..at { is_chosen[earlier] and @labels[earlier] == other }
+    }
+
+    invariant counted.size == range_list(0, at).count(each => @is_first_chosen(is_chosen, each))
+
+    if is_chosen[at] { counted.add(label) }
+  }
+
+  counted.size
+}
+
+pub spec fn Birds.is_first_chosen(self, is_chosen: [Bool], at: Int) -> Bool {
+  is_chosen.get(at) == true and not any earlier in 0..at {
+    is_chosen.get(earlier) == true and @labels.get(earlier) == @labels.get(at)
+  }
+}
