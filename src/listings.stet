@@ -1,0 +1,22 @@
+// When one species has been on the review list.
+import time { Date }
+
+pub data Change { from: Date, is_listed: Bool, birds: Size }
+
+pub type Listing { began_listed: Bool, pub readonly changes: List<Change> = [] }
+
+pub fn Listing.new(is_listed: Bool) -> Listing { Listing { began_listed: is_listed } }
+
+pub fn Listing.is_listed_on(self, day: Date) -> Bool {
+  @changes.last_where(change => change.from <= day)?.is_listed else @began_listed
+}
+
+// Puts a decision in force. One that changes nothing isn't kept.
+pub fn Listing.decide(edit self, change: Change) {
+  claim @is_listed_on(change.from) == change.is_listed
+  claim every day: Date {
+    if day < change.from { @is_listed_on(day) == (old self).is_listed_on(day) }
+  }
+
+  if @is_listed_on(change.from) != change.is_listed { @changes.push(change) }
+}

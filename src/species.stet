@@ -1,0 +1,126 @@
+// One species: its reports, the birds that they add up to, and its place on the review list.
+import time { Date }
+import ./birds { Birds }
+import ./listings { Change, Listing }
+import ./names { Name }
+import ./refusals { Refusal }
+import ./reports { Report, Vote }
+import ./rules { Counting, Voting }
+
+// The committee as it sits today.
+pub data Sitting { members: List<Name>, voting: Voting }
+
+pub type Species {
+  pub readonly name: Name,
+  pub readonly is_common: Bool,
+  pub readonly today: Date,  // the listing is final up to and including this day
+  pub readonly listing: Listing,
+  pub readonly reports: List<Report> = [],
+  pub readonly birds: Birds = Birds.new(),
+  has_news: Bool = false,  // whether the count may have changed today
+}
+  claim @birds.labels.size == @reports.size
+  // A report is judged under the review list in force on the day of the sighting.
+  claim every report in @reports {
+    report.seen <= @today
+      and (report.status is not :unreviewed) == @listing.is_listed_on(report.seen)
+  }
+
+pub fn Species.new(name: Name, is_common: Bool, today: Date) -> Species {
+  Species { name, is_common, today, listing: Listing.new(not is_common) }
+}
+
+// Returns the report's position, which is how the other methods refer to it.
+pub fn Species.add_report(edit self, id: Name, seen: Date, observers: [Name]) -> Int {
+  require seen <= @today
+
+  @reports.push(Report.new(id, seen, observers, @listing.is_listed_on(seen)))
+  @birds.add_report()
+  @has_news = true
+  @reports.size - 1
+}
+
+// Lists the members who aren't an observer on any report of this report's bird.
+pub fn Species.panel(self, at: Int, members: [Name]) -> List<Name> {
+  same_bird = @birds.reports_with(at)
+  members.filter(member => not same_bird.any(other => member.is_among(@reports[other].observers)))
+}
+
+// Settles every report of this report's bird, since they share a panel.
+fn Species.settle_bird(edit self, at: Int, sitting: Sitting) {
+  panel = @panel(at, sitting.members)
+  for other in @birds.reports_with(at) { @reports[other].settle(panel, sitting.voting, @today) }
+  @has_news = true
+}
+
+pub fn Species.cast(edit self, at: Int, member: Name, vote: Vote, round: Int?, sitting: Sitting) {
+  if not member.is_among(sitting.members) { fail Refusal.not_a_member }
+  if not member.is_among(@panel(at, sitting.members)) { fail Refusal.own_sighting }
+  @reports[at].cast(member, vote, round)
+  @settle_bird(at, sitting)
+}
+
+fn counts_in(report: Report, year: Int, counting: Counting) -> Bool {
+  counting.is_recent(report.seen.year, year) and match report.status {
+    :accepted => true
+    :unreviewed => counting.counts_unreviewed
+    :voting | :rejected => false
+  }
+}
+
+// Counts the distinct birds with an accepted sighting in the recent years up to this one.
+pub fn Species.bird_count(self, year: Int, counting: Counting) -> Size {
+  @birds.count(@reports.map(report => counts_in(report, year, counting)))
+}
+
+// Says where the species belongs on a later day, going by the birds that are accepted so far.
+fn Species.decision_for(self, day: Date, counting: Counting) -> Change {
+  birds = @bird_count(day.year, counting)
+  is_listed = not @is_common and counting.needs_review(@listing.is_listed_on(@today), birds)
+  Change { from: day, is_listed, birds }
+}
+
+fn Species.begin_day(edit self, day: Date, counting: Counting) {
+  require day > @today
+
+  claim @today == day and @keeps_past_of(old self)
+  claim @listing.is_listed_on(day)
+    == (not @is_common
+      and counting.needs_review(
+        (old @listing).is_listed_on(old @today),
+        (old self).bird_count(day.year, counting),
+      ))
+
+  @listing.decide(@decision_for(day, counting))
+  @today = day
+  @has_news = false
+}
+
+// The list only changes overnight, so all of one day's sightings are judged alike. A count can only
+// differ after a day with news, or when a year drops out of it, so the other days are skipped.
+pub fn Species.advance_to(edit self, day: Date, counting: Counting) {
+  require day >= @today
+
+  claim @today == day and @keeps_past_of(old self)
+
+  if @has_news and day > @today {
+    @begin_day(@today.plus_days(1) else panic("there's a later day"), counting)
+  }
+
+  while @today.year < day.year {
+    invariant old @today <= @today <= day and @keeps_past_of(old self)
+
+    @begin_day(Date { year: @today.year + 1, month: 1, day: 1 }, counting)
+  }
+
+  @today = day
+}
+
+// Once a day has begun, nothing changes the list that was in force on it.
+pub spec fn Species.keeps_past_of(self, earlier: Species) -> Bool {
+  every day: Date {
+    if day <= earlier.today {
+      @listing.is_listed_on(day) == earlier.listing.is_listed_on(day)
+    }
+  }
+}
