@@ -1,7 +1,9 @@
 // Short ways to write the values that tests need.
 import json
 import time { Date }
+import ./events { Ballot, Event, Sighting }
 import ./names { Name }
+import ./reports { Vote }
 import ./rules { Rules }
 
 pub const rules_json = `
@@ -28,3 +30,16 @@ pub fn name(text: Str) -> Name { Name.of(text) else panic("a test's name is vali
 pub fn name_list(words: Str) -> List<Name> { words.words().map(word => name(word)) }
 
 pub fn date(text: Str) -> Date { Date.parse(text) else panic("a test's date is valid") }
+
+pub fn sighting(id: Str, observers: Str, species: Str = "Smew", seen: Str = "2020-05-01") -> Event {
+  :sighting(Sighting {
+    report: name(id),
+    species: name(species),
+    seen: date(seen),
+    observers: name_list(observers),
+  })
+}
+
+pub fn ballot(id: Str, member: Str, vote: Vote = :accept) -> Event {
+  :ballot(Ballot { report: name(id), member: name(member), vote })
+}

@@ -7,4 +7,8 @@ pub table Refusal  | message: Str {
   not_under_review | "that report needs no review"
   already_decided  | "that report has been decided"
   wrong_round      | "that round isn't the open one"
+  unknown_report   | "no such report has been received"
+  id_taken         | "another report has that id"
+  seen_in_future   | "the sighting is later than its report"
+  day_has_passed   | "that day has already passed"
 }

@@ -60,6 +60,17 @@ pub fn Species.cast(edit self, at: Int, member: Name, vote: Vote, round: Int?, s
   @settle_bird(at, sitting)
 }
 
+pub fn Species.recuse(edit self, at: Int, member: Name, sitting: Sitting) {
+  if not member.is_among(sitting.members) { fail Refusal.not_a_member }
+  @reports[at].recuse(member)
+  @settle_bird(at, sitting)
+}
+
+pub fn Species.add_evidence(edit self, at: Int, observers: [Name], sitting: Sitting) {
+  @reports[at].add_evidence(observers, @today)
+  @settle_bird(at, sitting)
+}
+
 fn counts_in(report: Report, year: Int, counting: Counting) -> Bool {
   counting.is_recent(report.seen.year, year) and match report.status {
     :accepted => true

@@ -1,0 +1,84 @@
+// The library's state: a committee that takes its history one event at a time.
+import time { Date }
+import ./events { Event, Sighting }
+import ./names { Name }
+import ./refusals { Refusal }
+import ./reports { Report }
+import ./rules { Counting, Rules }
+import ./species { Sitting, Species }
+
+// Where a report is kept: its species' position, and its own among that species' reports.
+pub data Place { species: Int, report: Int }
+
+pub type Committee {
+  pub readonly today: Date,
+  pub readonly sitting: Sitting,
+  pub readonly counting: Counting,
+  pub readonly species: List<Species>,
+  pub readonly places: Map<Text, Place> = Map(),  // by the key of the report's id, oldest first
+}
+
+pub fn Committee.new(rules: Rules, today: Date) -> Committee {
+  Committee {
+    today,
+    sitting: Sitting { members: rules.members, voting: rules.voting },
+    counting: rules.counting,
+    species: rules.review_list.map(name => Species.new(name, false, today))
+      + rules.common_species.map(name => Species.new(name, true, today)),
+  }
+}
+
+pub fn Committee.report(self, id: Name) -> read Report? {
+  place = try @places.get(id.key)
+  @species[place.species].reports[place.report]
+}
+
+// Lets time pass, which is when the review list changes.
+pub fn Committee.advance_to(edit self, day: Date) fails Refusal {
+  claim fails == (day < old @today)
+  claim @species.size == old @species.size
+  claim every at, each in @species { each.keeps_past_of((old @species)[at]) }
+
+  if day < @today { fail :day_has_passed }
+  if day == @today { return }
+  for edit each in @species { each.advance_to(day, @counting) }
+  @today = day
+}
+
+// Takes an event that happens today.
+pub fn Committee.apply(edit self, event: Event) fails Refusal {
+  match event {
+    :sighting(sighting) => @add_sighting(sighting)
+    :ballot(ballot) => {
+      at = @place_of(ballot.report)
+      @species[at.species].cast(at.report, ballot.member, ballot.vote, ballot.round, @sitting)
+    }
+    :recusal(recusal) => {
+      at = @place_of(recusal.report)
+      @species[at.species].recuse(at.report, recusal.member, @sitting)
+    }
+    :evidence(evidence) => {
+      at = @place_of(evidence.report)
+      @species[at.species].add_evidence(at.report, evidence.observers, @sitting)
+    }
+  }
+}
+
+fn Committee.place_of(self, id: Name) -> Place {
+  @places.get(id.key) else fail Refusal.unknown_report
+}
+
+fn Committee.add_sighting(edit self, sighting: Sighting) {
+  if @places.has(sighting.report.key) { fail Refusal.id_taken }
+  if sighting.seen > @today { fail Refusal.seen_in_future }
+  at = @find_or_add_species(sighting.species)
+  report = @species[at].add_report(sighting.report, sighting.seen, sighting.observers)
+  @places[sighting.report.key] = Place { species: at, report }
+}
+
+// A species that the rules don't name is new to the area, so it has always needed review.
+fn Committee.find_or_add_species(edit self, name: Name) -> Int {
+  if @species.find_where(each => each.name.matches(name)) is some(at) { return at }
+  @species.push(Species.new(name, false, @today))
+  @species.size - 1
+}
