@@ -61,6 +61,11 @@ pub fn Committee.apply(edit self, event: Event) fails Refusal {
       at = @place_of(evidence.report)
       @species[at.species].add_evidence(at.report, evidence.observers, @sitting)
     }
+    :same_bird(ruling) => @merge(ruling.reports.map(id => @place_of(id)))
+    :different_bird(ruling) => {
+      at = @place_of(ruling.report)
+      @species[at.species].separate(at.report)
+    }
   }
 }
 
@@ -81,4 +86,10 @@ fn Committee.find_or_add_species(edit self, name: Name) -> Int {
   if @species.find_where(each => each.name.matches(name)) is some(at) { return at }
   @species.push(Species.new(name, false, @today))
   @species.size - 1
+}
+
+fn Committee.merge(edit self, places: [Place]) {
+  at = places[0].species
+  if places.any(place => place.species != at) { fail Refusal.different_species }
+  @species[at].merge(places.map(place => place.report), @sitting)
 }

@@ -1,4 +1,4 @@
-import ./events { Evidence, Recusal }
+import ./events { DifferentBird, Evidence, Recusal, SameBird }
 import ./fixtures { ballot, date, name, name_list, sample_rules, sighting }
 import ./reports { Status, Vote }
 
@@ -60,4 +60,44 @@ test "evidence reopens a report even after its species has left the list" {
   committee.apply(evidence("R3"))
   expect committee.status("R1") == :voting and committee.status("R3") == :unreviewed
   expect committee.smew_count() == 2
+}
+
+fn same_bird(ids: Str) -> Event { :same_bird(SameBird { reports: name_list(ids) }) }
+
+test "a crowd's reports of one bird don't take its species off the list" {
+  var committee =
+    committee_with([sighting("R1", "Di"), sighting("R2", "Ed"), sighting("R3", "Flo")])
+  committee.apply(same_bird("R1 R2 R3"))
+  for id in ["R1", "R2", "R3"] { committee.vote(id) }
+  committee.advance_to(date("2020-06-01"))
+  expect committee.smew_count() == 1 and committee.species[0].listing.changes.is_empty()
+
+  committee.apply(:different_bird(DifferentBird { report: name("R2") }))
+  committee.advance_to(date("2020-06-02"))
+  expect not committee.species[0].listing.is_listed_on(committee.today)
+}
+
+test "a ruling withdraws an open ballot on another report of one's own bird" {
+  var committee = committee_with([sighting("R1", "Ann"), sighting("R2", "Di")])
+  committee.vote("R2", "Ann", :reject)
+  committee.apply(same_bird("R1 R2"))
+  expect committee.vote("R2", "Ann") fails :own_sighting
+  committee.vote("R2", "Bo Cy")
+  expect committee.status("R2") == :accepted and committee.status("R1") == :voting
+}
+
+test "a verdict from before the ruling stands" {
+  var committee = committee_with([sighting("R1", "Ann"), sighting("R2", "Di")])
+  committee.vote("R2")
+  committee.apply(same_bird("R1 R2"))
+  expect committee.status("R2") == :accepted
+}
+
+test "a ruling is refused whole if any of its reports doesn't fit" {
+  before =
+    committee_with([sighting("R1", "Di"), sighting("R2", "Di"), sighting("R3", "Di", "Hoopoe")])
+  var committee = copy before
+  expect committee.apply(same_bird("R1 R2 R3")) fails :different_species
+  expect committee.apply(same_bird("R1 R2 R4")) fails :unknown_report
+  expect committee == before
 }

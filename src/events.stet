@@ -4,7 +4,13 @@ import ./names { Name }
 import ./reports { Vote }
 import ./rules { Positive }
 
-pub type Event = sighting(Sighting) | ballot(Ballot) | recusal(Recusal) | evidence(Evidence)
+pub type Event =
+  | sighting(Sighting)
+  | ballot(Ballot)
+  | recusal(Recusal)
+  | evidence(Evidence)
+  | same_bird(SameBird)
+  | different_bird(DifferentBird)
 
 pub data Sighting { report: Name, species: Name, seen: Date, observers: List<Name> }
   where observers.size > 0, "a sighting needs an observer"
@@ -16,3 +22,9 @@ pub data Recusal { report: Name, member: Name }
 
 // `observers` are any more people who turn out to have shared the sighting.
 pub data Evidence { report: Name, observers: List<Name> = [] }
+
+// The committee's ruling that these reports are all of one bird.
+pub data SameBird { reports: List<Name> } where reports.size >= 2, "it takes at least two reports"
+
+// Its ruling that a report doesn't belong with the others after all.
+pub data DifferentBird { report: Name }

@@ -1,14 +1,15 @@
 // The reasons why something in a history doesn't count.
 
-pub table Refusal  | message: Str {
-  own_sighting     | "nobody votes on their own sighting"
-  recused          | "that member has stood aside from that report"
-  not_a_member     | "that person isn't on the committee"
-  not_under_review | "that report needs no review"
-  already_decided  | "that report has been decided"
-  wrong_round      | "that round isn't the open one"
-  unknown_report   | "no such report has been received"
-  id_taken         | "another report has that id"
-  seen_in_future   | "the sighting is later than its report"
-  day_has_passed   | "that day has already passed"
+pub table Refusal   | message: Str {
+  own_sighting      | "nobody votes on their own sighting"
+  recused           | "that member has stood aside from that report"
+  not_a_member      | "that person isn't on the committee"
+  not_under_review  | "that report needs no review"
+  already_decided   | "that report has been decided"
+  wrong_round       | "that round isn't the open one"
+  unknown_report    | "no such report has been received"
+  id_taken          | "another report has that id"
+  seen_in_future    | "the sighting is later than its report"
+  different_species | "those reports are of different species"
+  day_has_passed    | "that day has already passed"
 }

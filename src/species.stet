@@ -71,6 +71,19 @@ pub fn Species.add_evidence(edit self, at: Int, observers: [Name], sitting: Sitt
   @settle_bird(at, sitting)
 }
 
+pub fn Species.merge(edit self, reports: [Int], sitting: Sitting) {
+  require reports.size > 0
+
+  @birds.merge(reports)
+  @settle_bird(reports[0], sitting)
+}
+
+// There's nothing to settle, since this can only add to the members who owe a vote.
+pub fn Species.separate(edit self, at: Int) {
+  @birds.separate(at)
+  @has_news = true
+}
+
 fn counts_in(report: Report, year: Int, counting: Counting) -> Bool {
   counting.is_recent(report.seen.year, year) and match report.status {
     :accepted => true
