@@ -66,6 +66,8 @@ pub fn Committee.apply(edit self, event: Event) fails Refusal {
       at = @place_of(ruling.report)
       @species[at.species].separate(at.report)
     }
+    :join(change) => @add_member(change.member)
+    :leave(change) => @remove_member(change.member)
   }
 }
 
@@ -92,4 +94,15 @@ fn Committee.merge(edit self, places: [Place]) {
   at = places[0].species
   if places.any(place => place.species != at) { fail Refusal.different_species }
   @species[at].merge(places.map(place => place.report), @sitting)
+}
+
+fn Committee.add_member(edit self, member: Name) {
+  if member.is_among(@sitting.members) { fail Refusal.already_a_member }
+  @sitting.members.push(member)
+}
+
+fn Committee.remove_member(edit self, member: Name) {
+  if not member.is_among(@sitting.members) { fail Refusal.not_a_member }
+  @sitting.members.retain(other => not other.matches(member))
+  for edit each in @species { each.settle_all(@sitting) }
 }

@@ -1,4 +1,4 @@
-import ./events { DifferentBird, Evidence, Recusal, SameBird }
+import ./events { DifferentBird, Evidence, Membership, Recusal, SameBird }
 import ./fixtures { ballot, date, name, name_list, sample_rules, sighting }
 import ./reports { Status, Vote }
 
@@ -100,4 +100,24 @@ test "a ruling is refused whole if any of its reports doesn't fit" {
   expect committee.apply(same_bird("R1 R2 R3")) fails :different_species
   expect committee.apply(same_bird("R1 R2 R4")) fails :unknown_report
   expect committee == before
+}
+
+fn join(member: Str) -> Event { :join(Membership { member: name(member) }) }
+fn leave(member: Str) -> Event { :leave(Membership { member: name(member) }) }
+
+test "a new member makes up a quorum, unless they saw the bird too" {
+  var committee = committee_with([sighting("R1", "Ann Bo Di"), ballot("R1", "Cy"), join("Di")])
+  expect committee.vote("R1", "Di") fails :own_sighting
+  expect committee.apply(join("di")) fails :already_a_member
+  committee.apply(join("Ed"))
+  committee.vote("R1", "Ed")
+  expect committee.status("R1") == :accepted
+}
+
+test "a round doesn't wait for a member who has left" {
+  var committee = committee_with([sighting("R1", "Di")])
+  committee.vote("R1", "Ann Bo")
+  committee.apply(leave("Cy"))
+  expect committee.status("R1") == :accepted
+  expect committee.apply(leave("Cy")) fails :not_a_member
 }

@@ -11,6 +11,8 @@ pub type Event =
   | evidence(Evidence)
   | same_bird(SameBird)
   | different_bird(DifferentBird)
+  | join(Membership)
+  | leave(Membership)
 
 pub data Sighting { report: Name, species: Name, seen: Date, observers: List<Name> }
   where observers.size > 0, "a sighting needs an observer"
@@ -28,3 +30,5 @@ pub data SameBird { reports: List<Name> } where reports.size >= 2, "it takes at 
 
 // Its ruling that a report doesn't belong with the others after all.
 pub data DifferentBird { report: Name }
+
+pub data Membership { member: Name }

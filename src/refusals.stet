@@ -4,6 +4,7 @@ pub table Refusal   | message: Str {
   own_sighting      | "nobody votes on their own sighting"
   recused           | "that member has stood aside from that report"
   not_a_member      | "that person isn't on the committee"
+  already_a_member  | "that person is already on the committee"
   not_under_review  | "that report needs no review"
   already_decided   | "that report has been decided"
   wrong_round       | "that round isn't the open one"

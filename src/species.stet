@@ -53,6 +53,13 @@ fn Species.settle_bird(edit self, at: Int, sitting: Sitting) {
   @has_news = true
 }
 
+// Call this when the members have changed.
+pub fn Species.settle_all(edit self, sitting: Sitting) {
+  for at in 0..@reports.size {
+    if @reports[at].status is :voting { @settle_bird(at, sitting) }
+  }
+}
+
 pub fn Species.cast(edit self, at: Int, member: Name, vote: Vote, round: Int?, sitting: Sitting) {
   if not member.is_among(sitting.members) { fail Refusal.not_a_member }
   if not member.is_among(@panel(at, sitting.members)) { fail Refusal.own_sighting }
