@@ -1,4 +1,5 @@
 // What a committee's history is made of.
+import json { Json }
 import time { Date }
 import ./names { Name }
 import ./reports { Vote }
@@ -13,6 +14,8 @@ pub type Event =
   | different_bird(DifferentBird)
   | join(Membership)
   | leave(Membership)
+
+pub Event is Json { tag = :member("type") }
 
 pub data Sighting { report: Name, species: Name, seen: Date, observers: List<Name> }
   where observers.size > 0, "a sighting needs an observer"

@@ -22,6 +22,17 @@ pub const rules_json = `
   }
   `
 
+// Ann tries to vote on her own sighting, which the others then accept. R2 is left waiting for Cy.
+pub const history_json = `
+  {"date":"2020-05-02","type":"sighting","report":"R1","species":"Smew","seen":"2020-05-01","observers":["Ann"]}
+  {"date":"2020-05-03","type":"ballot","report":"R1","member":"Ann","vote":"accept"}
+  {"date":"2020-05-03","type":"ballot","report":"R1","member":"Bo","vote":"accept","round":1}
+  {"date":"2020-05-04","type":"ballot","report":"R1","member":"Cy","vote":"accept"}
+  {"date":"2020-05-05","type":"sighting","report":"R2","species":"Smew","seen":"2020-05-05","observers":["Di"]}
+  {"date":"2020-05-06","type":"recusal","report":"R2","member":"Bo"}
+  {"date":"2020-05-07","type":"ballot","report":"R2","member":"Ann","vote":"accept"}
+  `
+
 pub fn sample_rules() -> Rules { json.decode_strict<Rules>(rules_json) }
 
 pub fn name(text: Str) -> Name { Name.of(text) else panic("a test's name is valid") }

@@ -1,0 +1,48 @@
+// Reads a committee's history, and replays it.
+import format { Flat }
+import json { Json }
+import time { Date }
+import ./committee { Committee }
+import ./events { Event }
+import ./refusals { Refusal }
+import ./rules { Rules }
+
+// `line` says where the entry came from, in case it's refused.
+pub data Entry { line: Int, date: Date, event: Event }
+
+data Line is Json { date: Date, event: Flat<Event> }
+
+pub data InvalidLine { line: Int, error: json.Error }
+
+// Reads one JSON object from each line that isn't blank.
+pub fn parse(source: [u8]) -> List<Entry> fails InvalidLine {
+  var entries = List<Entry>(), line = 0
+  for text in source.split('\n') {
+    line += 1
+    if text.trim().is_empty() { continue }
+    parsed = json.decode_strict<Line>(text) catch error { fail InvalidLine { line, error } }
+    entries.push(Entry { line, date: parsed.date, event: parsed.event.value })
+  }
+
+  entries
+}
+
+pub data Refused { line: Int, reason: Refusal }
+pub data Replay { committee: Committee, refused: List<Refused> }
+
+// Replays the entries up to the end of `last_day`. They're taken by date, and those of one day in
+// the order given. An entry that's refused is listed, and the rest go ahead without it.
+pub fn replay(rules: Rules, take entries: List<Entry>, last_day: Date) -> Replay {
+  entries.retain(entry => entry.date <= last_day)
+  entries.sort_by(entry => entry.date)
+
+  var committee = Committee.new(rules, entries.first()?.date else last_day)
+  var refused = List<Refused>()
+  for entry in entries {
+    committee.advance_to(entry.date) catch _ { panic("the entries are sorted") }
+    committee.apply(entry.event) catch reason { refused.push(Refused { line: entry.line, reason }) }
+  }
+
+  committee.advance_to(last_day) catch _ { panic("no entry is after the last day") }
+  Replay { committee, refused }
+}
