@@ -30,6 +30,8 @@ pub fn Species.new(name: Name, is_common: Bool, today: Date) -> Species {
   Species { name, is_common, today, listing: Listing.new(not is_common) }
 }
 
+pub fn Species.is_listed(self) -> Bool { @listing.is_listed_on(@today) }
+
 // Returns the report's position, which is how the other methods refer to it.
 pub fn Species.add_report(edit self, id: Name, seen: Date, observers: [Name]) -> Int {
   require seen <= @today
@@ -81,6 +83,7 @@ pub fn Species.add_evidence(edit self, at: Int, observers: [Name], sitting: Sitt
 pub fn Species.merge(edit self, reports: [Int], sitting: Sitting) {
   require reports.size > 0
 
+  // allow(slow-guard): it only loops over the reports that the ruling names.
   @birds.merge(reports)
   @settle_bird(reports[0], sitting)
 }
@@ -107,8 +110,14 @@ pub fn Species.bird_count(self, year: Int, counting: Counting) -> Size {
 // Says where the species belongs on a later day, going by the birds that are accepted so far.
 fn Species.decision_for(self, day: Date, counting: Counting) -> Change {
   birds = @bird_count(day.year, counting)
-  is_listed = not @is_common and counting.needs_review(@listing.is_listed_on(@today), birds)
+  is_listed = not @is_common and counting.needs_review(@is_listed(), birds)
   Change { from: day, is_listed, birds }
+}
+
+// The change that tomorrow will bring, if nothing more happens today.
+pub fn Species.coming_change(self, counting: Counting) -> Change? {
+  decision = @decision_for(try @today.plus_days(1), counting)
+  if decision.is_listed == @is_listed() { none } else { decision }
 }
 
 fn Species.begin_day(edit self, day: Date, counting: Counting) {

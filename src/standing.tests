@@ -1,0 +1,43 @@
+import ./events { Event, SameBird }
+import ./fixtures { ballot, date, name, name_list, sample_rules, sighting }
+
+fn standing_after(events: [Event]) -> Standing {
+  var committee = Committee.new(sample_rules(), date("2020-05-01"))
+  for event in events { committee.apply(event) }
+  Standing.of(committee)
+}
+
+test "a member owes a vote on each open report that they may vote on and haven't" {
+  standing =
+    standing_after([sighting("R1", "Ann Cy"), sighting("R2", "Di", "Hoopoe"), ballot("R2", "Cy")])
+  expect standing.votes_owed == [
+    VotesOwed { member: name("Ann"), reports: name_list("R2") },
+    VotesOwed { member: name("Bo"), reports: name_list("R1 R2") },
+  ]
+  expect standing.reports[0].open_round
+    == OpenRound { number: 1, ballots: 0, owed_by: name_list("Bo"), lacks_quorum: true }
+  expect standing.reports[1].open_round
+    == OpenRound { number: 1, ballots: 1, owed_by: name_list("Ann Bo"), lacks_quorum: false }
+}
+
+test "a bird goes by its first report" {
+  ruling = Event.same_bird(SameBird { reports: name_list("R3 R1") })
+  standing =
+    standing_after([sighting("R1", "Di"), sighting("R2", "Di"), sighting("R3", "Ed"), ruling])
+  expect standing.reports.map(report => report.bird) == name_list("R1 R2 R1")
+}
+
+test "a species that has just reached its count is shown to be leaving the list" {
+  standing = standing_after([
+    sighting("R1", "Ann"),
+    ballot("R1", "Bo"),
+    ballot("R1", "Cy"),
+    sighting("R2", "Ann"),
+    ballot("R2", "Bo"),
+    ballot("R2", "Cy"),
+  ])
+  expect standing.species.map(each => each.name) == name_list("Smew Hoopoe")
+  expect standing.species[0].is_listed
+  expect standing.species[0].coming_change
+    == Change { from: date("2020-05-02"), is_listed: false, birds: 2 }
+}
