@@ -1,0 +1,143 @@
+// Runs the library and the model side by side, on random rules and long random histories.
+import random { Rng }
+import ./committee { Committee }
+import ./events { DifferentBird, Event, Evidence, Membership, Recusal, SameBird }
+import ./fixtures { ballot, date, name, name_list, sighting }
+import ./model { Model }
+import ./names { Name }
+import ./rules { Counting, Rules, Thresholds, Voting }
+import ./standing { Standing }
+
+const people = 6
+
+fn person(number: Int) -> Name { name("P{number}") }
+fn report_id(number: Int) -> Name { name("R{number}") }
+
+fn random_model(edit rng: Rng) -> Model {
+  var percents = List<(Int, Int)>()
+  for _ in 0..=rng.below(3) {
+    percents.push([(100, 100), (75, 50), (51, 51), (50, 67)][rng.below(4)])
+  }
+
+  remove_at = 1 + rng.below(3)
+  Model {
+    quorum: 1 + rng.below(3),
+    percents,
+    years: 1 + rng.below(3),
+    remove_at,
+    restore_below: rng.below(remove_at + 1),
+    counts_unreviewed: rng.below(2) == 0,
+    members: [0, 1, 2, 3],
+    today: date("2019-12-28"),
+  }
+}
+
+fn rules_of(model: Model) -> Rules {
+  rounds = model.percents.map(((accept_percent, reject_percent)) => {
+    Thresholds { accept_percent, reject_percent }
+  })
+
+  Rules {
+    members: model.members.map(person),
+    voting: Voting { quorum: model.quorum, rounds },
+    review_list: name_list("S0 S1"),
+    common_species: name_list("S2"),
+    counting: Counting {
+      years: model.years,
+      remove_at: model.remove_at,
+      restore_below: model.restore_below,
+      counts_unreviewed: model.counts_unreviewed,
+    },
+  }
+}
+
+// Makes up an event and gives it to the model. Returns it, and whether the model counted it.
+fn random_event(edit model: Model, edit rng: Rng) -> (Event, Bool) {
+  who = rng.below(people)
+  if model.reports.is_empty() or rng.below(16) == 0 {
+    species = [0, 0, 0, 1, 2][rng.below(5)]
+    seen = model.today.plus_days([0, 0, -1, -2, -300][rng.below(5)]) else panic("it's after 2018")
+    model.sighting(species, seen, who)
+    return (sighting("R{model.reports.size - 1}", "P{who}", "S{species}", "{seen}"), true)
+  }
+
+  id = rng.below(model.reports.size)
+  report = report_id(id)
+  match rng.below(30) {
+    0 => (:recusal(Recusal { report, member: person(who) }), model.recusal(id, who))
+    1 => {
+      model.evidence(id, who)
+      (:evidence(Evidence { report, observers: [person(who)] }), true)
+    }
+    2 | 3 => {
+      other = rng.below(model.reports.size)
+      (:same_bird(SameBird { reports: [report, report_id(other)] }), model.same_bird(id, other))
+    }
+    4 => {
+      model.different_bird(id)
+      (:different_bird(DifferentBird { report }), true)
+    }
+    5 if model.members.has(who) => {
+      model.members.retain(member => member != who)
+      (:leave(Membership { member: person(who) }), true)
+    }
+    5 | 6 if not model.members.has(who) => {
+      model.members.push(who)
+      (:join(Membership { member: person(who) }), true)
+    }
+    else => {
+      // Most ballots come from somebody who owes one, or few rounds would ever close.
+      voter = if rng.below(4) == 0 { who } else { model.owing(id).first() else who }
+      is_for = rng.below(5) > 0
+      (
+        ballot("R{id}", "P{voter}", if is_for { :accept } else { :reject }),
+        model.ballot(id, voter, is_for),
+      )
+    }
+  }
+}
+
+fn expect_agreement(standing: Standing, model: Model) {
+  expect standing.reports.size == model.reports.size
+  for id, report in standing.reports {
+    expected = model.reports[id]
+    expect report.status == expected.status
+    expect report.past_rounds.map(round => round.ending) == expected.endings
+    expect report.bird == expected.same_as.keys().min().map(report_id)
+    expect (report.open_round is not none) == (expected.status == :voting)
+    if report.open_round is some(round) {
+      expect round.owed_by == model.owing(id).map(person)
+      expect round.ballots == expected.votes.size
+      expect round.lacks_quorum == (model.voters(id).size < model.quorum)
+    }
+  }
+
+  for species in 0..2 {
+    expect standing.species[species].birds == model.birds(species)
+    expect standing.species[species].is_listed == model.is_listed(species, model.today)
+  }
+}
+
+test "the library agrees with the model after every step" (seed: u64) {
+  var rng = random.new(seed)
+  var model = random_model(edit rng)
+  var committee = Committee.new(rules_of(model), model.today)
+  for _ in 0..250 {
+    if rng.below(10) == 0 {
+      for _ in 0..[1, 1, 1, 2, 3, 30, 200, 800][rng.below(8)] { model.next_day() }
+      committee.advance_to(model.today)
+    } else {
+      (event, counts) = random_event(edit model, edit rng)
+      model.close_rounds()
+      if counts {
+        committee.apply(event)
+      } else {
+        before = copy committee
+        expect committee.apply(event) fails _
+        expect committee == before
+      }
+    }
+
+    expect_agreement(Standing.of(committee), model)
+  }
+}
