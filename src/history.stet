@@ -14,6 +14,15 @@ data Line is Json { date: Date, event: Flat<Event> }
 
 pub data InvalidLine { line: Int, error: json.Error }
 
+pub InvalidLine is Shown {
+  fn text(self) -> Text {
+    // The JSON reader is given one line at a time, so where it names a line, that's always the
+    // first.
+    message = "{@error}"
+    "line {@line}: {message.trim_prefix("line 1: ")}"
+  }
+}
+
 // Reads one JSON object from each line that isn't blank.
 pub fn parse(source: [u8]) -> List<Entry> fails InvalidLine {
   var entries = List<Entry>(), line = 0

@@ -2,18 +2,59 @@
 import cli
 import io
 import json
+import system
+import time { Date }
+import ./history { Replay }
 import ./rules { Rules }
+import ./standing { Standing }
+import ./summary
 
-// Checks a birding committee's rules.
-data Options { rules: cli.File }
+// Replays a birding committee's history, and says where each report stands, who owes a vote and
+// which species no longer need review.
+data Options {
+  rules: cli.File,          // the committee's rules, as JSON
+  history: cli.FileOrDash,  // one JSON entry on each line, or - for standard input
+  on: Date?,                // stop at the end of this day, and not that of the latest entry
+  json: Bool,               // print JSON
+}
 
-Options is cli.Cli { rules as "RULES" }
+Options is cli.Cli { rules as "RULES", history as "HISTORY", on as "--on DATE" }
+
+data BadInput { message: Text }
+
+fn replay_files(options: Options) -> Replay fails BadInput | io.Error {
+  rules = json.decode_strict<Rules>(io.read(options.rules.path())) catch json.Error(e) {
+    fail BadInput { message: "rules: {e}" }
+  }
+
+  source = io.reader_or_stdin(options.history.path()).read_all()
+  entries = history.parse(source) catch e { fail BadInput { message: "{e}" } }
+  last_day = options.on
+    else entries.map(entry => entry.date).max()
+    else fail BadInput { message: "the history is empty, so name a day with --on" }
+  history.replay(rules, entries, last_day)
+}
+
+fn complain(exit_code: u8, message: Str) -> u8 {
+  io.report(exit_code, "bird-rounds: {system.unquoted_line(message)}")
+}
 
 fn main() -> u8 {
   options = cli.read<Options>("bird-rounds") catch e { return cli.report(e) }
-  _ = json.decode_strict<Rules>(io.read(options.rules.path())) catch e {
-    return io.report(2, "bird-rounds: {e}")
+  replay = replay_files(options) catch e {
+    return match e {
+      BadInput(input) => complain(2, input.message)
+      io.Error(error) => complain(2, "{error}")
+    }
   }
 
-  0
+  standing = Standing.of(replay.committee)
+  output = if options.json { json.encode(standing) + "\n" } else { summary.text(standing) }
+  io.with_stdout(add => add(output)) catch e { return complain(3, "the output is incomplete: {e}") }
+
+  for refused in replay.refused {
+    io.print_error("bird-rounds: line {refused.line} doesn't count: {refused.reason.message}")
+  }
+
+  if replay.refused.is_empty() { 0 } else { 1 }
 }

@@ -1,0 +1,35 @@
+#!/bin/sh
+# Runs the built program, $PROGRAM, on 40 years of a busy committee: 40,000 reports of 200 species,
+# in 340,000 entries.
+set -eu
+
+cat > rules.json <<'END'
+{
+  "members": ["M1", "M2", "M3", "M4", "M5", "M6", "M7"],
+  "voting": {"quorum": 5, "rounds": [{"accept_percent": 80, "reject_percent": 50}]},
+  "review_list": [],
+  "counting": {"years": 10, "remove_at": 1000, "restore_below": 0}
+}
+END
+
+# Each year has 500 birds, and each bird is reported twice.
+awk 'BEGIN {
+  for (id = 0; id < 40000; id++) {
+    day = sprintf("%d-%02d-%02d", 1980 + int(id / 1000), 1 + int(id % 1000 / 84), 1 + int(id % 1000 % 84 / 4))
+    entry = "{\"date\":\"" day "\",\"type\":"
+    printf "%s\"sighting\",\"report\":\"R%d\",\"species\":\"S%d\",", entry, id, int(id / 2) % 200
+    printf "\"seen\":\"%s\",\"observers\":[\"O%d\"]}\n", day, id
+    if (id % 2) printf "%s\"same_bird\",\"reports\":[\"R%d\",\"R%d\"]}\n", entry, id - 1, id
+    for (member = 1; member <= 7; member++)
+      printf "%s\"ballot\",\"report\":\"R%d\",\"member\":\"M%d\",\"vote\":\"accept\"}\n", entry, id, member
+  }
+}' > history.jsonl
+
+"$PROGRAM" rules.json history.jsonl > out
+
+expect_equal() {
+  [ "$2" = "$3" ] || { echo "expected $3 $1, but got $2"; exit 1; }
+}
+
+expect_equal 'accepted reports' "$(grep -c '7-0  *accepted$' out)" 40000
+expect_equal 'recent birds' "$(awk '/^S[0-9]/ { birds += $2 } END { print birds }' out)" 5000
