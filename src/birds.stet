@@ -13,9 +13,17 @@ pub fn Birds.are_same(self, a: Int, b: Int) -> Bool { @labels[a] == @labels[b] }
 
 // Lists the reports of the same bird as this one, including itself.
 pub fn Birds.reports_with(self, report: Int) -> List<Int> {
+  claim every other: Int {
+    result.has(other) == (0 <= other < @labels.size and @are_same(report, other))
+  }
+
   var reports = List<Int>()
   wanted = @labels[report]
   for at, label in @labels {
+    invariant every other: Int {
+      reports.has(other) == (0 <= other < at and @labels[other] == wanted)
+    }
+
     if label == wanted { reports.push(at) }
   }
 

@@ -121,7 +121,9 @@ fn Report.close_if_complete(edit self, panel: [Name], voting: Voting, today: Dat
   require @status is :voting
 
   spec is_complete = (old @ballots).size >= voting.quorum and every member in panel {
-    (old @ballots).has(member.key) or not (old self).may_vote(member)
+    (old @ballots).has(member.key)
+      or member.is_among(old @observers)
+      or member.is_among(old @recused)
   }
 
   claim if is_complete {

@@ -36,6 +36,9 @@ pub fn Species.is_listed(self) -> Bool { @listing.is_listed_on(@today) }
 pub fn Species.add_report(edit self, id: Name, seen: Date, observers: [Name]) -> Int {
   require seen <= @today
 
+  claim result == old @reports.size and @reports.size == result + 1
+  claim @reports[result].seen == seen and @reports[result].observers == observers
+
   @reports.push(Report.new(id, seen, observers, @listing.is_listed_on(seen)))
   @birds.add_report()
   @has_news = true
@@ -63,6 +66,13 @@ pub fn Species.settle_all(edit self, sitting: Sitting) {
 }
 
 pub fn Species.cast(edit self, at: Int, member: Name, vote: Vote, round: Int?, sitting: Sitting) {
+  // A ballot is only taken from a member who isn't an observer on any report of the same bird.
+  claim if succeeds {
+    member.is_among(sitting.members) and every other, report in old @reports {
+      if (old @birds).are_same(at, other) { not member.is_among(report.observers) }
+    }
+  }
+
   if not member.is_among(sitting.members) { fail Refusal.not_a_member }
   if not member.is_among(@panel(at, sitting.members)) { fail Refusal.own_sighting }
   @reports[at].cast(member, vote, round)
