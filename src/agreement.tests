@@ -122,9 +122,13 @@ test "the library agrees with the model after every step" (seed: u64) {
   var rng = random.new(seed)
   var model = random_model(edit rng)
   var committee = Committee.new(rules_of(model), model.today)
-  for _ in 0..250 {
-    if rng.below(10) == 0 {
-      for _ in 0..[1, 1, 1, 2, 3, 30, 200, 800][rng.below(8)] { model.next_day() }
+
+  // Some runs are quiet, since on a busy day one event can hide what another forgot to do.
+  steps_per_day = [2, 2, 10][rng.below(3)]
+  for _ in 0..500 {
+    if rng.below(steps_per_day) == 0 {
+      days = if rng.below(40) < steps_per_day { [2, 30, 200, 800][rng.below(4)] } else { 1 }
+      for _ in 0..days { model.next_day() }
       committee.advance_to(model.today)
     } else {
       (event, counts) = random_event(edit model, edit rng)

@@ -61,6 +61,14 @@ test "an unreviewed report counts, unless the rules say not" {
   expect smew.bird_count(2020, Counting { ..counting, counts_unreviewed: false }) == 2
 }
 
+test "a late report that needs no review can take a species off the list again" {
+  var smew = smew_with_two_birds()
+  smew.go_to("2023-06-01")
+  for _ in 0..2 { _ = smew.report("2022-06-01") }
+  smew.go_to("2023-06-02")
+  expect not smew.is_listed()
+}
+
 test "a common species never comes onto the list" {
   var robin = Species.new(name("Robin"), true, date("2020-05-01"))
   robin.go_to("2030-01-01")
