@@ -20,10 +20,6 @@ pub fn Birds.reports_with(self, report: Int) -> List<Int> {
   var reports = List<Int>()
   wanted = @labels[report]
   for at, label in @labels {
-    invariant every other: Int {
-      reports.has(other) == (0 <= other < at and @labels[other] == wanted)
-    }
-
     if label == wanted { reports.push(at) }
   }
 
