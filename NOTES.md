@@ -23,3 +23,19 @@ SPEC.md leaves these open. Each says what the program does until the owner decid
 5. A split vote goes around again, with fresh ballots, until the rounds run out.
 6. A species leaves the review list only when enough distinct birds have been accepted in recent
    years, and returns when there are too few.
+
+## Other rules
+- Names and report ids match whatever their case, spacing or invisible characters.
+- Entries are taken by date, and those of one day in the order of their lines.
+- A report can't come in before the day of its sighting. A sighting from before the history began
+  goes by the list in the rules.
+- A member's later ballot in a round replaces their earlier one.
+- A round has no deadline. One that lacks a quorum waits until somebody else can vote.
+- A new member owes a vote in the rounds that are already open. One who leaves or stands aside takes
+  their open ballots with them, and closed rounds stand.
+- A recusal from a report that isn't being voted on is refused. It can be made once evidence reopens it.
+- After new evidence the first round's thresholds apply again, but rounds keep their numbering. An
+  open round is set aside if it holds any ballots, and otherwise carries on.
+- Evidence never sends an unreviewed report to a vote.
+- Reports of one bird are each judged by themselves, and have to be of one species.
+- Ballots on an open round are shown as a number, without which way they went.

@@ -1,5 +1,10 @@
+import json
+import ./history
+import ./rules { Rules }
 import ./events { Event, SameBird }
-import ./fixtures { ballot, date, name, name_list, sample_rules, sighting }
+import ./fixtures {
+  ballot, date, history_json, name, name_list, rules_json, sample_rules, sighting,
+}
 
 fn standing_after(events: [Event]) -> Standing {
   var committee = Committee.new(sample_rules(), date("2020-05-01"))
@@ -40,4 +45,12 @@ test "a species that has just reached its count is shown to be leaving the list"
   expect standing.species[0].is_listed
   expect standing.species[0].coming_change
     == Change { from: date("2020-05-02"), is_listed: false, birds: 2 }
+}
+
+test "the library example in the README" {
+  last_day = date("2020-12-31")
+  rules = json.decode_strict<Rules>(rules_json)
+  replay = history.replay(rules, history.parse(history_json), last_day)
+  standing = Standing.of(replay.committee)
+  expect standing.reports.map(report => report.status) == [:accepted, :voting]
 }
