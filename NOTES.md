@@ -1,18 +1,7 @@
 # Notes
 
 ## Open questions
-SPEC.md leaves these open. Each says what the program does until the owner decides.
-
-- **Who judges that two reports are one bird?** The committee does, outside the rounds, and the
-  history records its ruling. Nothing is guessed from dates or places.
-- **Is somebody else's report of a bird that I reported "my own sighting"?** Yes, from the ruling
-  on. Rounds that closed before the ruling stand, since a member may well vote on a bird and only
-  later go to see it.
-- **Do reports that needed no review count toward their species?** Yes, or a species would return to
-  the list however common it had become. But nobody checks them, so the rules can turn that off.
-- **What about a species that the rules don't name?** It's taken to be new to the area, and needs
-  review. A misspelled species is therefore never waved through, but is counted by itself.
-- **Does an accepted report still count while new evidence is voted on?** No.
+None.
 
 ## Rules that must always hold
 1. Nobody's vote counts on their own sighting, or on a report that they've stood aside from.
@@ -37,5 +26,12 @@ SPEC.md leaves these open. Each says what the program does until the owner decid
 - After new evidence the first round's thresholds apply again, but rounds keep their numbering. An
   open round is set aside if it holds any ballots, and otherwise carries on.
 - Evidence never sends an unreviewed report to a vote.
+- Two reports are one bird only by a ruling that the history records. Nothing is guessed from dates
+  or places.
+- From that ruling on, the bird's observers vote on none of its reports. Closed rounds stand.
 - Reports of one bird are each judged by themselves, and have to be of one species.
+- Reports that needed no review count toward their species, unless the rules say not.
+- An accepted report doesn't count toward its species while evidence has it reopened.
+- A species that the rules don't name needs review. A misspelled one is therefore never waved
+  through, but is counted by itself.
 - Ballots on an open round are shown as a number, without which way they went.
