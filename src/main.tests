@@ -96,3 +96,176 @@ test "input that can't be read gives no standing" with scenarios {
     expect run_command("rules history") == failure(`rules: "members": is needed`)
   })
 }
+
+// The tests below are about names with apostrophes and hyphens. These rules have the plain marks.
+const marked_rules = `
+  {
+    "members": ["Ann", "Bo", "O'Neil"],
+    "voting": {"quorum": 2, "rounds": [{"accept_percent": 100, "reject_percent": 50}]},
+    "review_list": ["Ross's Gull", "Black-winged Stilt"],
+    "common_species": ["Cetti's Warbler"],
+    "counting": {"years": 5, "remove_at": 2, "restore_below": 1}
+  }
+  `
+
+fn entry(kind: Str, fields: Str) -> Text {
+  "\{\"date\":\"2026-05-01\",\"type\":\"{kind}\",{fields}}\n"
+}
+
+fn sighted(id: Str, species: Str, observer: Str = "Ed") -> Text {
+  report = "\"report\":\"{id}\",\"species\":\"{species}\""
+  entry("sighting", "{report},\"seen\":\"2026-05-01\",\"observers\":[\"{observer}\"]")
+}
+
+fn accepted(id: Str, members: Str = "O'Neil Ann Bo") -> Text {
+  ballots = members.words().map(member => {
+    entry("ballot", "\"report\":\"{id}\",\"member\":\"{member}\",\"vote\":\"accept\"")
+  })
+
+  ballots.join("")
+}
+
+// Runs the command on these entries. `expected` is all that it prints but its first and last lines.
+fn expect_summary(entries: Str, expected: Str, refusal: Str? = none) {
+  with_tool(() => {
+    scenarios.write_file("rules", marked_rules)
+    expect run_command("rules -", input: entries) == CommandResult {
+      exit_code: if refusal is none { 0 } else { 1 },
+      stdout: "Standing at the end of 2026-05-01\n\n{expected}\n\nNo longer reviewed: none\n",
+      stderr: refusal.map(text => "bird-rounds: {text}\n") else "",
+    }
+  })
+}
+
+test "a phone's apostrophe doesn't let a member vote on their own sighting" with scenarios {
+  entries = sighted("R1", "Ross's Gull", "O\u{2019}Neil") + accepted("R1")
+  expected = """
+    Reports:
+    ID  SPECIES      SEEN        BIRD  ROUNDS  STATUS
+    R1  Ross's Gull  2026-05-01  R1    2-0     accepted
+
+    Votes owed: none
+
+    On the review list:
+    SPECIES             RECENT BIRDS  CHANGES
+    Ross's Gull         1
+    Black-winged Stilt  0
+    """
+  expect_summary(entries, expected, "line 2 doesn't count: nobody votes on their own sighting")
+}
+
+test "reports whose species differ in an apostrophe can be one bird" with scenarios {
+  sightings = sighted("R1", "Ross's Gull") + sighted("R2", "Ross\u{2019}s Gull")
+  ruling = entry("same_bird", `"reports":["R1","R2"]`)
+  expected = """
+    Reports:
+    ID  SPECIES      SEEN        BIRD  ROUNDS  STATUS
+    R1  Ross's Gull  2026-05-01  R1    3-0     accepted
+    R2  Ross's Gull  2026-05-01  R1    3-0     accepted
+
+    Votes owed: none
+
+    On the review list:
+    SPECIES             RECENT BIRDS  CHANGES
+    Ross's Gull         1
+    Black-winged Stilt  0
+    """
+  expect_summary(sightings + ruling + accepted("R1") + accepted("R2"), expected)
+}
+
+test "a pasted dash doesn't split a species' count" with scenarios {
+  sightings = sighted("R1", "Black-winged Stilt") + sighted("R2", "BLACK\u{2013}WINGED STILT")
+  expected = """
+    Reports:
+    ID  SPECIES             SEEN        BIRD  ROUNDS  STATUS
+    R1  Black-winged Stilt  2026-05-01  R1    3-0     accepted
+    R2  Black-winged Stilt  2026-05-01  R2    3-0     accepted
+
+    Votes owed: none
+
+    On the review list:
+    SPECIES             RECENT BIRDS  CHANGES
+    Ross's Gull         0
+    Black-winged Stilt  2             leaves 2026-05-02
+    """
+  expect_summary(sightings + accepted("R1") + accepted("R2"), expected)
+}
+
+test "a common species needs no review, whatever its apostrophe" with scenarios {
+  expected = """
+    Reports:
+    ID  SPECIES          SEEN        BIRD  ROUNDS  STATUS
+    R1  Cetti's Warbler  2026-05-01  R1            unreviewed
+
+    Votes owed: none
+
+    On the review list:
+    SPECIES             RECENT BIRDS  CHANGES
+    Ross's Gull         0
+    Black-winged Stilt  0
+    """
+  expect_summary(sighted("R1", "Cetti\u{2bc}s Warbler"), expected)
+}
+
+test "a report's id is the same, whatever its hyphen" with scenarios {
+  entries = sighted("2026-01", "Ross's Gull")
+    + accepted("2026\u{2011}01", "Ann")
+    + sighted("2026\u{2212}01", "Ross's Gull")
+  expected = """
+    Reports:
+    ID       SPECIES      SEEN        BIRD     ROUNDS  STATUS
+    2026-01  Ross's Gull  2026-05-01  2026-01          in round 1, waiting for Bo, O'Neil
+
+    Votes owed:
+    MEMBER  REPORTS
+    Bo      2026-01
+    O'Neil  2026-01
+
+    On the review list:
+    SPECIES             RECENT BIRDS  CHANGES
+    Ross's Gull         0
+    Black-winged Stilt  0
+    """
+  expect_summary(entries, expected, "line 3 doesn't count: another report has that id")
+}
+
+test "a new species keeps its first spelling, and one without its mark is another" with scenarios {
+  entries = sighted("R1", "Pallas\u{2019}s Warbler")
+    + sighted("R2", "Pallas's Warbler")
+    + sighted("R3", "Rosss Gull")
+    + sighted("R4", "Black winged Stilt")
+  expected = """
+    Reports:
+    ID  SPECIES             SEEN        BIRD  ROUNDS  STATUS
+    R1  Pallas’s Warbler    2026-05-01  R1            in round 1, waiting for Ann, Bo, O'Neil
+    R2  Pallas’s Warbler    2026-05-01  R2            in round 1, waiting for Ann, Bo, O'Neil
+    R3  Rosss Gull          2026-05-01  R3            in round 1, waiting for Ann, Bo, O'Neil
+    R4  Black winged Stilt  2026-05-01  R4            in round 1, waiting for Ann, Bo, O'Neil
+
+    Votes owed:
+    MEMBER  REPORTS
+    Ann     R1, R2, R3, R4
+    Bo      R1, R2, R3, R4
+    O'Neil  R1, R2, R3, R4
+
+    On the review list:
+    SPECIES             RECENT BIRDS  CHANGES
+    Ross's Gull         0
+    Black-winged Stilt  0
+    Pallas’s Warbler    0
+    Rosss Gull          0
+    Black winged Stilt  0
+    """
+  expect_summary(entries, expected)
+}
+
+test "rules that spell one name with two marks name it twice" with scenarios {
+  with_tool(() => {
+    scenarios.write_file("rules", marked_rules.replace(`"O'Neil"`, "\"O'Neil\", \"O\u{b4}Neil\""))
+    expect run_command("rules history") == failure("rules: a member is named twice")
+    for twin in ["Ross\u{2019}s Gull", "Black\u{2010}winged Stilt"] {
+      scenarios.write_file("rules", marked_rules.replace("Cetti's Warbler", twin))
+      expect run_command("rules history") == failure("rules: a species is named twice")
+    }
+  })
+}
