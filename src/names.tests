@@ -1,4 +1,5 @@
 import ./fixtures { name, name_list }
+import ./typing { Typist, apostrophes, hyphens }
 
 test "case, spacing and how an accent was typed don't make another name" {
   typed = each("zoé lee", " ZOÉ LEE ", "Zoé \t Lee", "Zoé\u{a0}Lee", "Zoe\u{301} Lee")
@@ -8,6 +9,46 @@ test "case, spacing and how an accent was typed don't make another name" {
 test "nor does an invisible character" { expect name("Ann\u{200b}").matches(name("Ann")) }
 
 test "other letters do" { expect not name("Ann").is_among(name_list("Anne An Ánn")) }
+
+// No two of these are one name, though they differ only in their marks and the spaces beside them.
+const near_names: List<Text> = [
+  "O'Neil", "O-Neil", "ONeil", "O Neil", "O''Neil", "O--Neil", "O'-Neil", "O-'Neil", "O' Neil",
+  "O - Neil", "'ONeil", "ONeil'", "-ONeil", "ONeil-", "'", "-",
+]
+
+test "however two names are typed, they match just if they're the same name" (seed: u64) {
+  var typist = Typist.new(seed)
+  for one in near_names {
+    typed = typist.mention(one)
+    expect near_names.filter(other => typist.mention(other).matches(typed)) == [one]
+  }
+}
+
+// Unicode gives these a mark once case and accents are evened out, so the order of the two matters.
+test "a letter that holds a mark, or is another code for one, matches that mark" {
+  expect name("\u{149}").matches(name("{each(apostrophes.char_list())}N"))
+  expect name(each("O\u{1fef}Neil", "O\u{1ffd}Neil")).matches(name("O'Neil"))
+}
+
+test "no other punctuation is taken for an apostrophe or a hyphen" {
+  var like_apostrophe = Set<Char>(), like_hyphen = Set<Char>()
+  for (first, last) in [(0x20, 0x5ff), (0x2000, 0x22ff), (0x2e00, 0x30ff), (0xfe30, 0xff70)] {
+    for code in first..=last {
+      char = Char.of(u32(code)) else panic("these ranges have no surrogates")
+      typed = Name.of("a{char}b") else continue
+      if typed.matches(name("a'b")) { like_apostrophe.add(char) }
+      if typed.matches(name("a-b")) { like_hyphen.add(char) }
+    }
+  }
+
+  expect like_apostrophe == Set.of(apostrophes.char_list())
+  expect like_hyphen == Set.of(hyphens.char_list())
+}
+
+test "a name is shown with its own mark" {
+  typed = "O{each((apostrophes + hyphens).char_list())}Neil"
+  expect "{name(typed)}" == typed
+}
 
 test "a name is shown as it was typed, with its spaces tidied" {
   expect "{name(" Little  Egret")}" == "Little Egret"
