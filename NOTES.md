@@ -4,7 +4,8 @@
 None.
 
 ## Rules that must always hold
-1. Nobody's vote counts on their own sighting, or on a report that they've stood aside from.
+1. Nobody's vote counts on their own sighting, or on a report that they've stood aside from,
+   whichever apostrophe or hyphen their name was typed with.
 2. One bird counts once toward its species, however many people report it.
 3. A report is judged under the review list in force on the day of the sighting, and nothing that
    happens later changes what that list was.
@@ -12,9 +13,12 @@ None.
 5. A split vote goes around again, with fresh ballots, until the rounds run out.
 6. A species leaves the review list only when enough distinct birds have been accepted in recent
    years, and returns when there are too few.
+7. Swapping an apostrophe or a hyphen for another of its kind, in any name, changes nothing in the
+   answer but the spelling shown. README.md lists the marks of each kind.
 
 ## Other rules
-- Names and report ids match whatever their case, spacing or invisible characters.
+- What Unicode holds to be the same text as a listed mark matches it too: U+1FEF and U+1FFD are
+  apostrophes, and U+0149 is an apostrophe and an n.
 - Entries are taken by date, and those of one day in the order of their lines.
 - A report can't come in before the day of its sighting. A sighting from before the history began
   goes by the list in the rules.

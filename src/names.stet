@@ -4,7 +4,7 @@ import unicode
 // Compare names with `matches`, and not `==`, or "ann" could vote on a sighting by "Ann".
 pub type Name {
   pub readonly spelling: Text,
-  pub readonly key: Text,  // the same for spellings that differ only in case or spacing
+  pub readonly key: Text,  // the same whatever the case, spacing or form of apostrophe or hyphen
 }
 
 pub Name is Shown {
@@ -32,7 +32,23 @@ pub fn Name.of(typed: Str) -> Name? {
 
   spelling = spaced.words().list().join(" ")
   if spelling.is_empty() { return none }
-  Name { key: unicode.name_key(spelling), spelling }
+
+  // The marks come last, since `name_key` can bring one in, as it does for U+0149.
+  Name { key: with_plain_marks(unicode.name_key(spelling)), spelling }
+}
+
+// Phones and pasted text put look-alikes in place of apostrophes and hyphens.
+fn with_plain_marks(text: Str) -> Text {
+  var plain = ""
+  for char in text.chars {
+    plain.push_char(match char {
+      '\u{2018}' | '\u{2019}' | '\u{2bb}' | '\u{2bc}' | '\u{60}' | '\u{b4}' => '\''
+      '\u{2010}'..='\u{2014}' | '\u{2212}' => '-'
+      else => char
+    })
+  }
+
+  plain
 }
 
 pub fn Name.matches(self, other: Name) -> Bool { @key == other.key }
