@@ -4,8 +4,8 @@ import random { Rng }
 import ./committee { Committee }
 import ./events { Ballot, DifferentBird, Event, Evidence, Membership, Recusal, SameBird, Sighting }
 import ./fixtures { date }
-import ./model { Model }
-import ./rules { Counting, Rules, Thresholds, Voting }
+import ./model { Faults, Model }
+import ./rules { Counting, Positive, Rules, Thresholds, Voting }
 import ./standing { Standing }
 import ./typing { Typist }
 
@@ -53,57 +53,93 @@ fn rules_of(model: Model, edit typist: Typist) -> Rules {
   }
 }
 
-// Makes up an event and gives it to the model. Returns it, and whether the model counted it.
-fn random_event(edit model: Model, edit rng: Rng, edit typist: Typist) -> (Event, Bool) {
+// Picks a report, or now and then the next id, which no report has yet.
+fn random_id(model: Model, edit rng: Rng) -> Int {
+  if model.reports.is_empty() or rng.below(40) == 0 { return model.reports.size }
+  rng.below(model.reports.size)
+}
+
+// The same person may come up twice.
+fn random_people(count: Int, edit rng: Rng) -> List<Int> {
+  List.filled_by(count, _ => Int(rng.below(people)))
+}
+
+// Makes up an event and gives it to the model. Returns it, and the model's reasons to refuse it.
+fn random_event(edit model: Model, edit rng: Rng, edit typist: Typist) -> (Event, Faults) {
   who = rng.below(people)
-  if model.reports.is_empty() or rng.below(16) == 0 {
-    species = [0, 0, 0, 1, 2][rng.below(5)]
-    seen = model.today.plus_days([0, 0, -1, -2, -300][rng.below(5)]) else panic("it's after 2018")
-    model.sighting(species, seen, who)
-    sighting = Sighting {
-      report: typist.introduce(report_id(model.reports.size - 1)),
-      species: typist.mention(species_name(species)),
-      seen,
-      observers: [typist.mention(person(who))],
-    }
-
-    return (:sighting(sighting), true)
-  }
-
-  id = rng.below(model.reports.size)
+  member = typist.mention(person(who))
+  id = random_id(model, edit rng)
   report = typist.mention(report_id(id))
-  match rng.below(30) {
-    0 => (:recusal(Recusal { report, member: typist.mention(person(who)) }), model.recusal(id, who))
-    1 => {
-      model.evidence(id, who)
-      (:evidence(Evidence { report, observers: [typist.mention(person(who))] }), true)
-    }
-    2 | 3 => {
-      other = rng.below(model.reports.size)
-      ruling = SameBird { reports: [report, typist.mention(report_id(other))] }
-      (:same_bird(ruling), model.same_bird(id, other))
-    }
+  match rng.below(36) {
+    0..=2 => random_sighting(edit model, edit rng, edit typist)
+    3 => (:recusal(Recusal { report, member }), model.recusal(id, who))
     4 => {
-      model.different_bird(id)
-      (:different_bird(DifferentBird { report }), true)
+      added = random_people(rng.below(3), edit rng)
+      observers = added.map(observer => typist.mention(person(observer)))
+      (:evidence(Evidence { report, observers }), model.evidence(id, added))
     }
-    5 if model.members.has(who) => {
-      model.members.retain(member => member != who)
-      (:leave(Membership { member: typist.mention(person(who)) }), true)
+    5 | 6 => {
+      ids = List.filled_by([2, 2, 3, 4][rng.below(4)], _ => random_id(model, edit rng))
+      reports = ids.map(other => typist.mention(report_id(other)))
+      (:same_bird(SameBird { reports }), model.same_bird(ids))
     }
-    5 | 6 if not model.members.has(who) => {
-      model.members.push(who)
-      (:join(Membership { member: typist.introduce(person(who)) }), true)
+    7 => (:different_bird(DifferentBird { report }), model.different_bird(id))
+    8 => (:leave(Membership { member }), model.leave(who))
+    9 | 10 => {
+      faults = model.join(who)
+      if faults.is_empty() { typist.adopt(person(who), member) }
+      (:join(Membership { member }), faults)
     }
-    else => {
-      // Most ballots come from somebody who owes one, or few rounds would ever close.
-      voter = if rng.below(4) == 0 { who } else { model.owing(id).first() else who }
-      is_for = rng.below(5) > 0
-      member = typist.mention(person(voter))
-      ballot = Ballot { report, member, vote: if is_for { :accept } else { :reject } }
-      (:ballot(ballot), model.ballot(id, voter, is_for))
-    }
+    else => random_ballot(id, edit model, edit rng, edit typist)
   }
+}
+
+fn random_sighting(edit model: Model, edit rng: Rng, edit typist: Typist) -> (Event, Faults) {
+  id = if rng.below(12) == 0 { random_id(model, edit rng) } else { model.reports.size }
+  species = [0, 0, 0, 0, 0, 0, 1, 2, 3, 3, 3, 4][rng.below(12)]
+  days_ago = if rng.below(12) == 0 { -1 } else { [0, 0, 1, 2, 300][rng.below(5)] }
+  seen = model.today.plus_days(-days_ago) else panic("it's after 2018")
+  observers = random_people([1, 1, 1, 2, 3][rng.below(5)], edit rng)
+  sighting = Sighting {
+    report: typist.mention(report_id(id)),
+    species: typist.mention(species_name(species)),
+    seen,
+    observers: observers.map(observer => typist.mention(person(observer))),
+  }
+
+  is_new_species = not model.species.has(species)
+  faults = model.sighting(id, species, seen, observers)
+  if faults.is_empty() {
+    typist.adopt(report_id(id), sighting.report)
+    if is_new_species { typist.adopt(species_name(species), sighting.species) }
+  }
+
+  (:sighting(sighting), faults)
+}
+
+fn random_ballot(
+  id: Int,
+  edit model: Model,
+  edit rng: Rng,
+  edit typist: Typist,
+) -> (Event, Faults) {
+  var voter: Int = rng.below(people)
+
+  // Most ballots come from somebody who owes one, or few rounds would ever close.
+  if id < model.reports.size and rng.below(4) > 0 { voter = rng.choice(model.owing(id)) else voter }
+
+  // Some name a round: the open one, or one on either side of it.
+  past_rounds = model.reports.get(id)?.endings.size else 0
+  round = if rng.below(5) == 0 { Positive.of(past_rounds + rng.below(3)) } else { none }
+  is_for = rng.below(5) > 0
+  ballot = Ballot {
+    report: typist.mention(report_id(id)),
+    member: typist.mention(person(voter)),
+    vote: if is_for { :accept } else { :reject },
+    round,
+  }
+
+  (:ballot(ballot), model.ballot(id, voter, is_for, round))
 }
 
 fn expect_agreement(standing: Standing, model: Model, typist: Typist) {
@@ -144,13 +180,13 @@ test "the library agrees with the model after every step" (seed: u64) {
       for _ in 0..days { model.next_day() }
       committee.advance_to(model.today)
     } else {
-      (event, counts) = random_event(edit model, edit rng, edit typist)
+      (event, faults) = random_event(edit model, edit rng, edit typist)
       model.close_rounds()
-      if counts {
+      if faults.is_empty() {
         committee.apply(event)
       } else {
         before = copy committee
-        expect committee.apply(event) fails _
+        expect committee.apply(event) fails reason and faults.has(reason)
         expect committee == before
       }
     }

@@ -1,6 +1,7 @@
 // A slow model of the rules in README.md and NOTES.md, which shares no logic with the library. It
 // looks at every round after every event, and writes down the whole review list for every day.
 import time { Date }
+import ./refusals { Refusal }
 import ./reports { Ending, Status }
 
 pub data ModelReport {
@@ -15,7 +16,8 @@ pub data ModelReport {
   circulation: Int = 0,
 }
 
-// People, species and reports are numbers. Species 0 and 1 begin on the list, and 2 is common.
+// People, species and reports are numbers. Species 0 and 1 begin on the list, 2 is common, and the
+// rules don't name 3 or 4.
 pub data Model {
   quorum: Int,
   percents: List<(Int, Int)>,
@@ -25,6 +27,7 @@ pub data Model {
   counts_unreviewed: Bool,
   members: List<Int>,
   today: Date,
+  species: List<Int> = [0, 1, 2],  // in the order that they were first named
   reports: List<ModelReport> = [],
   delisted: Set<(Int, Date)> = Set(),
 }
@@ -48,7 +51,7 @@ pub fn Model.birds(self, species: Int) -> Int {
 pub fn Model.next_day(edit self) {
   yesterday = @today
   @today = yesterday.plus_days(1) else panic("tests stay far from the year 9999")
-  for species in 0..2 {
+  for species in [0, 1, 3, 4] {
     enough = if @is_listed(species, yesterday) { @remove_at } else { @restore_below }
     if @birds(species) >= enough { @delisted.add((species, @today)) }
   }
@@ -89,47 +92,93 @@ pub fn Model.close_rounds(edit self) {
   }
 }
 
-pub fn Model.sighting(edit self, species: Int, seen: Date, observer: Int) {
+// Each event below returns all the reasons to refuse it, and only takes effect if there are none.
+pub type Faults = List<Refusal>
+
+pub fn Model.sighting(edit self, id: Int, species: Int, seen: Date, observers: [Int]) -> Faults {
+  var faults: Faults = []
+  if id < @reports.size { faults.push(:id_taken) }
+  if seen > @today { faults.push(:seen_in_future) }
+  if not faults.is_empty() { return faults }
+
+  @species.push_unique(species)
   @reports.push(ModelReport {
     species,
     seen,
-    observers: Set.of([observer]),
-    same_as: Set.of([Int(@reports.size)]),
+    observers: Set.of(observers),
+    same_as: Set.of([id]),
     status: if @is_listed(species, seen) { :voting } else { :unreviewed },
   })
+
+  []
 }
 
-// This and the others that return a Bool say whether the event counts.
-pub fn Model.ballot(edit self, id: Int, member: Int, is_for: Bool) -> Bool {
-  if @reports[id].status != :voting or not @voters(id).has(member) { return false }
-  @reports[id].votes[member] = is_for
-  true
+// What rules out both a ballot and a recusal.
+fn Model.round_faults(self, id: Int, member: Int) -> Faults {
+  var faults: Faults = match @reports[id].status {
+    :voting => []
+    :unreviewed => [:not_under_review]
+    :accepted | :rejected => [:already_decided]
+  }
+
+  if not @members.has(member) { faults.push(:not_a_member) }
+  faults
 }
 
-pub fn Model.recusal(edit self, id: Int, member: Int) -> Bool {
-  if @reports[id].status != :voting or not @members.has(member) { return false }
-  @reports[id].recused.add(member)
-  true
+pub fn Model.ballot(edit self, id: Int, member: Int, is_for: Bool, round: Int?) -> Faults {
+  report = @reports.get(id) else return [:unknown_report]
+  var faults = @round_faults(id, member)
+  if report.same_as.any(other => @reports[other].observers.has(member)) {
+    faults.push(:own_sighting)
+  }
+
+  if report.recused.has(member) { faults.push(:recused) }
+  if round is some(number) and number != report.endings.size + 1 { faults.push(:wrong_round) }
+  if faults.is_empty() { @reports[id].votes[member] = is_for }
+  faults
 }
 
-pub fn Model.evidence(edit self, id: Int, observer: Int) {
-  edit report = @reports[id]
-  report.observers.add(observer)
-  if report.status == :unreviewed { return }
+pub fn Model.recusal(edit self, id: Int, member: Int) -> Faults {
+  if id >= @reports.size { return [:unknown_report] }
+  faults = @round_faults(id, member)
+  if faults.is_empty() { @reports[id].recused.add(member) }
+  faults
+}
+
+pub fn Model.evidence(edit self, id: Int, observers: [Int]) -> Faults {
+  edit report = @reports.get(id) else return [:unknown_report]
+  report.observers.extend(observers)
+  if report.status == :unreviewed { return [] }
   if report.votes.size > 0 { report.endings.push(:set_aside) }
   report.votes.clear()
   report.circulation = 0
   report.status = :voting
+  []
 }
 
-pub fn Model.same_bird(edit self, a: Int, b: Int) -> Bool {
-  if @reports[a].species != @reports[b].species { return false }
-  together = @reports[a].same_as.union(@reports[b].same_as)
+pub fn Model.same_bird(edit self, ids: [Int]) -> Faults {
+  if ids.any(id => id >= @reports.size) { return [:unknown_report] }
+  if Set.of(ids.map(id => @reports[id].species)).size > 1 { return [:different_species] }
+  together = Set.of(ids.flat_map(id => @reports[id].same_as.keys()))
   for id in together { @reports[id].same_as = together }
-  true
+  []
 }
 
-pub fn Model.different_bird(edit self, id: Int) {
+pub fn Model.different_bird(edit self, id: Int) -> Faults {
+  if id >= @reports.size { return [:unknown_report] }
   for edit report in @reports { report.same_as.swap_remove(id) }
   @reports[id].same_as = Set.of([id])
+  []
+}
+
+pub fn Model.join(edit self, member: Int) -> Faults {
+  if @members.has(member) { return [:already_a_member] }
+  @members.push(member)
+  []
+}
+
+pub fn Model.leave(edit self, member: Int) -> Faults {
+  at = @members.find(member) else return [:not_a_member]
+  @members.remove(at)
+  []
 }

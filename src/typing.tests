@@ -34,9 +34,13 @@ pub fn Typist.mention(edit self, plain: Str) -> Name {
 
 // The same, where the name comes in. This is the spelling to show from then on.
 pub fn Typist.introduce(edit self, plain: Str) -> Name {
-  @introduced[plain] = @mention(plain)
-  @as_introduced(plain)
+  typed = @mention(plain)
+  @adopt(plain, typed)
+  typed
 }
+
+// Notes that a mention has turned out to bring the name in.
+pub fn Typist.adopt(edit self, plain: Str, typed: Name) { @introduced[plain] = typed }
 
 pub fn Typist.as_introduced(self, plain: Str) -> Name {
   @introduced.get(plain) else panic("the name has been introduced")
