@@ -6,7 +6,7 @@ import ./events { Ballot, DifferentBird, Event, Evidence, Membership, Recusal, S
 import ./fixtures { date }
 import ./model { Faults, Model }
 import ./rules { Counting, Positive, Rules, Thresholds, Voting }
-import ./standing { Standing }
+import ./standing { OpenRound, ReportStanding, SpeciesStanding, Standing, VotesOwed }
 import ./typing { Typist }
 
 const people = 6
@@ -129,7 +129,7 @@ fn random_ballot(
   if id < model.reports.size and rng.below(4) > 0 { voter = rng.choice(model.owing(id)) else voter }
 
   // Some name a round: the open one, or one on either side of it.
-  past_rounds = model.reports.get(id)?.endings.size else 0
+  past_rounds = model.reports.get(id)?.rounds.size else 0
   round = if rng.below(5) == 0 { Positive.of(past_rounds + rng.below(3)) } else { none }
   is_for = rng.below(5) > 0
   ballot = Ballot {
@@ -142,28 +142,53 @@ fn random_ballot(
   (:ballot(ballot), model.ballot(id, voter, is_for, round))
 }
 
-fn expect_agreement(standing: Standing, model: Model, typist: Typist) {
-  expect standing.reports.size == model.reports.size
-  for id, report in standing.reports {
-    expected = model.reports[id]
-    expect report.id == typist.as_introduced(report_id(id))
-    expect report.species == typist.as_introduced(species_name(expected.species))
-    expect report.status == expected.status
-    expect report.past_rounds.map(round => round.ending) == expected.endings
-    first_of_bird = expected.same_as.keys().min()
-    expect report.bird == first_of_bird.map(first => typist.as_introduced(report_id(first)))
-    expect (report.open_round is not none) == (expected.status == :voting)
-    if report.open_round is some(round) {
-      expect round.owed_by == model.owing(id).map(who => typist.as_introduced(person(who)))
-      expect round.ballots == expected.votes.size
-      expect round.lacks_quorum == (model.voters(id).size < model.quorum)
-    }
+fn expected_report(id: Int, model: Model, typist: Typist) -> ReportStanding {
+  report = model.reports[id]
+  open_round = OpenRound {
+    number: report.rounds.size + 1,
+    ballots: report.votes.size,
+    owed_by: model.owing(id).map(who => typist.as_introduced(person(who))),
+    lacks_quorum: model.voters(id).size < model.quorum,
   }
 
-  for species in 0..2 {
-    expect standing.species[species].birds == model.birds(species)
-    expect standing.species[species].is_listed == model.is_listed(species, model.today)
+  ReportStanding {
+    id: typist.as_introduced(report_id(id)),
+    species: typist.as_introduced(species_name(report.species)),
+    seen: report.seen,
+    bird: typist.as_introduced(report_id(report.same_as.keys().sorted()[0])),
+    status: report.status,
+    past_rounds: report.rounds,
+    open_round: if report.status == :voting { open_round } else { none },
   }
+}
+
+fn expected_votes_owed(who: Int, model: Model, typist: Typist) -> VotesOwed? {
+  var owed = VotesOwed { member: typist.as_introduced(person(who)), reports: [] }
+  for id in 0..model.reports.size {
+    if model.owing(id).has(who) { owed.reports.push(typist.as_introduced(report_id(id))) }
+  }
+
+  if owed.reports.is_empty() { none } else { owed }
+}
+
+fn expected_species(species: Int, model: Model, typist: Typist) -> SpeciesStanding {
+  SpeciesStanding {
+    name: typist.as_introduced(species_name(species)),
+    birds: model.birds(species, model.today),
+    is_listed: model.is_listed(species, model.today),
+    changes: model.changes.get(species) else [],
+    coming_change: model.change_tomorrow(species),
+  }
+}
+
+// Compares the whole standing, a part at a time so that a failure is short enough to read.
+fn expect_agreement(standing: Standing, model: Model, typist: Typist) {
+  expect standing.day == model.today
+  expect standing.reports.size == model.reports.size
+  for id, report in standing.reports { expect report == expected_report(id, model, typist) }
+  expect standing.votes_owed
+    == model.members.filter_map(who => expected_votes_owed(who, model, typist))
+  expect standing.species == model.rare_species().map(each => expected_species(each, model, typist))
 }
 
 test "the library agrees with the model after every step" (seed: u64) {

@@ -1,8 +1,10 @@
 // A slow model of the rules in README.md and NOTES.md, which shares no logic with the library. It
 // looks at every round after every event, and writes down the whole review list for every day.
 import time { Date }
+import ./listings { Change }
 import ./refusals { Refusal }
-import ./reports { Ending, Status }
+import ./reports { Ending, Round, Status }
+import ./rules { Tally }
 
 pub data ModelReport {
   species: Int,
@@ -12,7 +14,7 @@ pub data ModelReport {
   status: Status,
   recused: Set<Int> = Set(),
   votes: Map<Int, Bool> = Map(),
-  endings: List<Ending> = [],
+  rounds: List<Round> = [],
   circulation: Int = 0,
 }
 
@@ -30,17 +32,18 @@ pub data Model {
   species: List<Int> = [0, 1, 2],  // in the order that they were first named
   reports: List<ModelReport> = [],
   delisted: Set<(Int, Date)> = Set(),
+  changes: Map<Int, List<Change>> = Map(),  // by species
 }
 
 pub fn Model.is_listed(self, species: Int, day: Date) -> Bool {
   species != 2 and not @delisted.has((species, day))
 }
 
-pub fn Model.birds(self, species: Int) -> Int {
+pub fn Model.birds(self, species: Int, day: Date) -> Size {
   var birds = List<Set<Int>>()
   for report in @reports {
     counts = report.status == :accepted or (report.status == :unreviewed and @counts_unreviewed)
-    if counts and report.species == species and report.seen.year + @years > @today.year {
+    if counts and report.species == species and report.seen.year + @years > day.year {
       birds.push_unique(report.same_as)
     }
   }
@@ -48,13 +51,32 @@ pub fn Model.birds(self, species: Int) -> Int {
   birds.size
 }
 
-pub fn Model.next_day(edit self) {
-  yesterday = @today
-  @today = yesterday.plus_days(1) else panic("tests stay far from the year 9999")
-  for species in [0, 1, 3, 4] {
-    enough = if @is_listed(species, yesterday) { @remove_at } else { @restore_below }
-    if @birds(species) >= enough { @delisted.add((species, @today)) }
+fn Model.tomorrow(self) -> Date {
+  @today.plus_days(1) else panic("tests stay far from the year 9999")
+}
+
+pub fn Model.change_tomorrow(self, species: Int) -> Change? {
+  was_listed = @is_listed(species, @today)
+  birds = @birds(species, @tomorrow())
+  moves = if was_listed { birds >= @remove_at } else { birds < @restore_below }
+  if moves {
+    Change { from: @tomorrow(), is_listed: not was_listed, birds }
+  } else {
+    none
   }
+}
+
+pub fn Model.rare_species(self) -> List<Int> { @species.filter(species => species != 2) }
+
+pub fn Model.next_day(edit self) {
+  for species in @rare_species() {
+    change = @change_tomorrow(species)
+    is_listed = change?.is_listed else @is_listed(species, @today)
+    if not is_listed { @delisted.add((species, @tomorrow())) }
+    if change is some(made) { @changes.get_or_insert(species, []).push(made) }
+  }
+
+  @today = @tomorrow()
 }
 
 pub fn Model.voters(self, id: Int) -> List<Int> {
@@ -79,17 +101,22 @@ pub fn Model.close_rounds(edit self) {
     report.circulation += 1
     if report.votes.count((_, is_for) => is_for) * 100 / voters.size >= to_accept {
       report.status = :accepted
-      report.endings.push(:accepted)
+      report.end_round(@today, :accepted)
     } else if report.votes.count((_, is_for) => not is_for) * 100 / voters.size >= to_reject
         or report.circulation == @percents.size {
       report.status = :rejected
-      report.endings.push(:rejected)
+      report.end_round(@today, :rejected)
     } else {
-      report.endings.push(:split)
+      report.end_round(@today, :split)
     }
-
-    report.votes.clear()
   }
+}
+
+fn ModelReport.end_round(edit self, ended: Date, ending: Ending) {
+  accepts = @votes.count((_, is_for) => is_for)
+  rejects = @votes.count((_, is_for) => not is_for)
+  @rounds.push(Round { ended, tally: Tally { accepts, rejects }, ending })
+  @votes.clear()
 }
 
 // Each event below returns all the reasons to refuse it, and only takes effect if there are none.
@@ -133,7 +160,7 @@ pub fn Model.ballot(edit self, id: Int, member: Int, is_for: Bool, round: Int?) 
   }
 
   if report.recused.has(member) { faults.push(:recused) }
-  if round is some(number) and number != report.endings.size + 1 { faults.push(:wrong_round) }
+  if round is some(number) and number != report.rounds.size + 1 { faults.push(:wrong_round) }
   if faults.is_empty() { @reports[id].votes[member] = is_for }
   faults
 }
@@ -149,8 +176,7 @@ pub fn Model.evidence(edit self, id: Int, observers: [Int]) -> Faults {
   edit report = @reports.get(id) else return [:unknown_report]
   report.observers.extend(observers)
   if report.status == :unreviewed { return [] }
-  if report.votes.size > 0 { report.endings.push(:set_aside) }
-  report.votes.clear()
+  if report.votes.size > 0 { report.end_round(@today, :set_aside) }
   report.circulation = 0
   report.status = :voting
   []
