@@ -1,9 +1,12 @@
 // Runs the library and the model side by side, on random rules and long random histories. The model
 // knows everything by number, while the library gets each name typed afresh whenever it comes up.
+import json
 import random { Rng }
+import time { Date }
 import ./committee { Committee }
 import ./events { Ballot, DifferentBird, Event, Evidence, Membership, Recusal, SameBird, Sighting }
 import ./fixtures { date }
+import ./history
 import ./model { Faults, Model }
 import ./rules { Counting, Positive, Rules, Thresholds, Voting }
 import ./standing { OpenRound, ReportStanding, SpeciesStanding, Standing, VotesOwed }
@@ -191,18 +194,23 @@ fn expect_agreement(standing: Standing, model: Model, typist: Typist) {
   expect standing.species == model.rare_species().map(each => expected_species(each, model, typist))
 }
 
+// Some runs are quiet, since on a busy day one event can hide what another forgot to do.
+fn random_pace(edit rng: Rng) -> Positive { [2, 2, 10][rng.below(3)] }
+
+fn pass_time(edit model: Model, edit rng: Rng, steps_per_day: Int) {
+  days = if rng.below(40) < steps_per_day { [2, 30, 200, 800][rng.below(4)] } else { 1 }
+  for _ in 0..days { model.next_day() }
+}
+
 test "the library agrees with the model after every step" (seed: u64) {
   var rng = random.new(seed)
   var model = random_model(edit rng)
   var typist = Typist.new(rng.next())
   var committee = Committee.new(rules_of(model, edit typist), model.today)
-
-  // Some runs are quiet, since on a busy day one event can hide what another forgot to do.
-  steps_per_day = [2, 2, 10][rng.below(3)]
+  steps_per_day = random_pace(edit rng)
   for _ in 0..500 {
     if rng.below(steps_per_day) == 0 {
-      days = if rng.below(40) < steps_per_day { [2, 30, 200, 800][rng.below(4)] } else { 1 }
-      for _ in 0..days { model.next_day() }
+      pass_time(edit model, edit rng, steps_per_day)
       committee.advance_to(model.today)
     } else {
       (event, faults) = random_event(edit model, edit rng, edit typist)
@@ -217,5 +225,70 @@ test "the library agrees with the model after every step" (seed: u64) {
     }
 
     expect_agreement(Standing.of(committee), model, typist)
+  }
+}
+
+// A line of a history, and the model's reasons to refuse it.
+data Written { text: Text, faults: Faults }
+
+// Takes the model through some steps to the end of a day. Returns each day's lines.
+fn random_days(
+  steps: Int,
+  edit model: Model,
+  edit rng: Rng,
+  edit typist: Typist,
+) -> List<List<Written>> {
+  var days = Map<Date, List<Written>>()
+  steps_per_day = random_pace(edit rng)
+  for _ in 0..steps {
+    if rng.below(steps_per_day) == 0 {
+      pass_time(edit model, edit rng, steps_per_day)
+    } else {
+      (event, faults) = random_event(edit model, edit rng, edit typist)
+      model.close_rounds()
+      text = "\{\"date\":\"{model.today}\",{json.encode(event).trim_prefix("\{")}"
+      days.get_or_insert(model.today, []).push(Written { text, faults })
+    }
+  }
+
+  days.values()
+}
+
+// Mixes the days together, but keeps the order of each one's own lines.
+fn interleaved(take days: List<List<Written>>, edit rng: Rng) -> List<Written> {
+  var lines = List<Written>()
+  while not days.is_empty() {
+    at = rng.below(days.size)
+    lines.push(days[at].remove(0))
+    if days[at].is_empty() { _ = days.swap_remove(at) }
+  }
+
+  lines
+}
+
+test "a jumbled history, read and replayed up to a day, agrees with the model" (seed: u64) {
+  var rng = random.new(seed)
+  var model = random_model(edit rng)
+  var typist = Typist.new(rng.next())
+  rules = rules_of(model, edit typist)
+  var days = random_days([0, 20, 500, 500][rng.below(4)], edit model, edit rng, edit typist)
+
+  // Entries after the last day are left out, so they aren't even refused.
+  var later_model = copy model, later_typist = copy typist
+  later_model.next_day()
+  for day in random_days(30, edit later_model, edit rng, edit later_typist) {
+    days.push(day.map(line => Written { ..line, faults: [] }))
+  }
+
+  lines = interleaved(days, edit rng)
+  entries = history.parse(lines.map(line => line.text).join("\n"))
+  replay = history.replay(rules, entries, model.today)
+  expect_agreement(Standing.of(replay.committee), model, typist)
+
+  reasons = Map.of(replay.refused, refused => (refused.line, refused.reason))
+  expect replay.refused.size == lines.count(line => not line.faults.is_empty())
+  for at, line in lines {
+    expect line.faults.is_empty()
+      or (reasons.get(at + 1) is some(reason) and line.faults.has(reason))
   }
 }
