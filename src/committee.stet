@@ -17,6 +17,20 @@ pub type Committee {
   pub readonly species: List<Species>,
   pub readonly places: Map<Text, Place> = Map(),  // by the key of the report's id, oldest first
 }
+  claim every each in @species { each.today == @today }
+  claim every pub method {
+    // What's refused changes nothing.
+    if fails { identical(self, old self) }
+  }
+  // The rules never change, and nor does the list for a day that has begun.
+  claim every pub method {
+    @sitting.voting == old @sitting.voting and @counting == old @counting
+  }
+  claim every pub method {
+    @species.size >= old @species.size and every at, earlier in old @species {
+      @species[at].is_same_species(earlier) and @species[at].keeps_past_of(earlier)
+    }
+  }
 
 pub fn Committee.new(rules: Rules, today: Date) -> Committee {
   Committee {
@@ -36,6 +50,7 @@ pub fn Committee.report(self, id: Name) -> read Report? {
 // Lets time pass, which is when the review list changes.
 pub fn Committee.advance_to(edit self, day: Date) fails Refusal {
   claim fails == (day < old @today)
+  claim if succeeds { @today == day }
   claim @species.size == old @species.size
   claim every at, each in @species { each.keeps_past_of((old @species)[at]) }
 

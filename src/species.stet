@@ -25,6 +25,11 @@ pub type Species {
     report.seen <= @today
       and (report.status is not :unreviewed) == @listing.is_listed_on(report.seen)
   }
+  claim every method { @is_same_species(old self) }
+  // Only the passing of time changes the list.
+  claim every method except [begin_day, advance_to] {
+    @today == old @today and @listing == old @listing
+  }
 
 pub fn Species.new(name: Name, is_common: Bool, today: Date) -> Species {
   Species { name, is_common, today, listing: Listing.new(not is_common) }
@@ -173,4 +178,8 @@ pub spec fn Species.keeps_past_of(self, earlier: Species) -> Bool {
       @listing.is_listed_on(day) == earlier.listing.is_listed_on(day)
     }
   }
+}
+
+pub spec fn Species.is_same_species(self, earlier: Species) -> Bool {
+  @name == earlier.name and @is_common == earlier.is_common
 }
