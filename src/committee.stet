@@ -18,21 +18,39 @@ pub type Committee {
   pub readonly places: Map<Text, Place> = Map(),  // by the key of the report's id, oldest first
 }
   claim every each in @species { each.today == @today }
+  // No species is kept twice, which would split its count.
+  claim @species.all_distinct(each => each.name.key)
+  // An id leads to the report that has it, and every report can be reached by its id.
+  claim every key, place in @places {
+    0 <= place.species < @species.size
+      and 0 <= place.report < @species[place.species].reports.size
+      and @species[place.species].reports[place.report].id.key == key
+  }
+  claim every index, each in @species {
+    every at, report in each.reports {
+      @places.get(report.id.key) is some(place) and place.species == index and place.report == at
+    }
+  }
   claim every pub method {
     // What's refused changes nothing.
     if fails { identical(self, old self) }
   }
-  // The rules never change, and nor does the list for a day that has begun.
+  // The rules never change, and nor does a closed round or the list for a day that has begun.
   claim every pub method {
     @sitting.voting == old @sitting.voting and @counting == old @counting
   }
   claim every pub method {
     @species.size >= old @species.size and every at, earlier in old @species {
-      @species[at].is_same_species(earlier) and @species[at].keeps_past_of(earlier)
+      @species[at].is_same_species(earlier)
+        and @species[at].keeps_past_of(earlier)
+        and @species[at].keeps_reports_of(earlier)
     }
   }
 
 pub fn Committee.new(rules: Rules, today: Date) -> Committee {
+  claim result.today == today and result.sitting.members == rules.members
+  claim result.places.is_empty() and result.began_with(rules, today)
+
   Committee {
     today,
     sitting: Sitting { members: rules.members, voting: rules.voting },
@@ -43,6 +61,9 @@ pub fn Committee.new(rules: Rules, today: Date) -> Committee {
 }
 
 pub fn Committee.report(self, id: Name) -> read Report? {
+  claim (result is not none) == @places.has(id.key)
+  claim if result is some(report) { report.id.key == id.key }
+
   place = try @places.get(id.key)
   @species[place.species].reports[place.report]
 }
@@ -120,4 +141,20 @@ fn Committee.remove_member(edit self, member: Name) {
   if not member.is_among(@sitting.members) { fail Refusal.not_a_member }
   @sitting.members.retain(other => not other.matches(member))
   for edit each in @species { each.settle_all(@sitting) }
+}
+
+// It has these rules' numbers and species. Up to its first day, all but the common ones were on the
+// list, including any that the rules don't name.
+pub spec fn Committee.began_with(self, rules: Rules, first_day: Date) -> Bool {
+  named = rules.review_list + rules.common_species
+  @sitting.voting == rules.voting
+    and @counting == rules.counting
+    and @species.size >= named.size
+    and every at, each in @species {
+      (at >= named.size or each.name == named[at])
+        and each.is_common == (rules.review_list.size <= at < named.size)
+        and every day: Date {
+          if day <= first_day { each.listing.is_listed_on(day) != each.is_common }
+        }
+    }
 }

@@ -60,5 +60,7 @@ pub fn Name.is_among(self, names: [Name]) -> Bool {
 }
 
 pub fn are_distinct(names: [Name]) -> Bool {
+  claim result == names.all_distinct(name => name.key)
+
   Set.of(names.map(name => name.key)).size == names.size
 }

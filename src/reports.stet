@@ -28,6 +28,7 @@ pub type Report {
   claim every member in @recused { not @ballots.has(member.key) }
   // A report isn't accepted by a vote unless somebody else voted for it.
   claim if @status is :accepted { @ballots.values().count(vote => vote is :accept) > 0 }
+  claim every method { @keeps_past_of(old self) }
 
 pub fn Report.new(id: Name, seen: Date, observers: [Name], needs_review: Bool) -> Report {
   Report { id, seen, observers, status: if needs_review { :voting } else { :unreviewed } }
@@ -162,4 +163,13 @@ pub fn Report.settle(edit self, panel: [Name], voting: Voting, today: Date) {
   if @status is not :voting { return }
   @keep_ballots_of(panel)
   @close_if_complete(panel, voting, today)
+}
+
+// It's the same sighting, its closed rounds stand, and no observer or recusal is forgotten.
+pub spec fn Report.keeps_past_of(self, earlier: Report) -> Bool {
+  @id == earlier.id
+    and @seen == earlier.seen
+    and earlier.past_rounds.is_prefix_of(@past_rounds)
+    and earlier.observers.is_prefix_of(@observers)
+    and earlier.recused.is_prefix_of(@recused)
 }

@@ -25,7 +25,8 @@ pub type Species {
     report.seen <= @today
       and (report.status is not :unreviewed) == @listing.is_listed_on(report.seen)
   }
-  claim every method { @is_same_species(old self) }
+  claim every method { @is_same_species(old self) and @keeps_reports_of(old self) }
+  claim every method except [add_report] { @reports.size == old @reports.size }
   // Only the passing of time changes the list.
   claim every method except [begin_day, advance_to] {
     @today == old @today and @listing == old @listing
@@ -182,4 +183,9 @@ pub spec fn Species.keeps_past_of(self, earlier: Species) -> Bool {
 
 pub spec fn Species.is_same_species(self, earlier: Species) -> Bool {
   @name == earlier.name and @is_common == earlier.is_common
+}
+
+pub spec fn Species.keeps_reports_of(self, earlier: Species) -> Bool {
+  @reports.size >= earlier.reports.size
+    and every at, report in earlier.reports { @reports[at].keeps_past_of(report) }
 }
