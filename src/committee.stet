@@ -17,7 +17,7 @@ pub type Committee {
   pub readonly species: List<Species>,
   pub readonly places: Map<Text, Place> = Map(),  // by the key of the report's id, oldest first
 }
-  claim every each in @species { each.today == @today }
+  claim every each in @species { each.today == @today and each.is_up_to_date(@counting) }
   // No species is kept twice, which would split its count.
   claim @species.all_distinct(each => each.name.key)
   // An id leads to the report that has it, and every report can be reached by its id.
@@ -74,6 +74,13 @@ pub fn Committee.advance_to(edit self, day: Date) fails Refusal {
   claim if succeeds { @today == day }
   claim @species.size == old @species.size
   claim every at, each in @species { each.keeps_past_of((old @species)[at]) }
+  claim every each in @species { each.follows_counts_after(old @today, @counting) }
+
+  // Time alone does nothing to a report.
+  claim @sitting == old @sitting and identical(@places, old @places)
+  claim every at, earlier in old @species {
+    identical(@species[at].reports, earlier.reports) and @species[at].birds == earlier.birds
+  }
 
   if day < @today { fail :day_has_passed }
   if day == @today { return }

@@ -14,6 +14,13 @@ pub fn Listing.is_listed_on(self, day: Date) -> Bool {
 // Puts a decision in force. One that changes nothing isn't kept.
 pub fn Listing.decide(edit self, change: Change) {
   claim @is_listed_on(change.from) == change.is_listed
+  claim @changes
+    == if (old self).is_listed_on(change.from) == change.is_listed {
+      old @changes
+    } else {
+      old @changes + [change]
+    }
+
   claim every day: Date {
     if day < change.from { @is_listed_on(day) == (old self).is_listed_on(day) }
   }

@@ -1,5 +1,5 @@
 // One species: its reports, the birds that they add up to, and its place on the review list.
-import time { Date }
+import time { Date, epoch_day }
 import ./birds { Birds }
 import ./listings { Change, Listing }
 import ./names { Name }
@@ -20,6 +20,7 @@ pub type Species {
   has_news: Bool = false,  // whether the count may have changed today
 }
   claim @birds.labels.size == @reports.size
+  claim every change in @listing.changes { change.from <= @today }
   // A report is judged under the review list in force on the day of the sighting.
   claim every report in @reports {
     report.seen <= @today
@@ -27,6 +28,8 @@ pub type Species {
   }
   claim every method { @is_same_species(old self) and @keeps_reports_of(old self) }
   claim every method except [add_report] { @reports.size == old @reports.size }
+  // Whatever could change the count is news.
+  claim every method except [begin_day, advance_to] { @has_news or identical(self, old self) }
   // Only the passing of time changes the list.
   claim every method except [begin_day, advance_to] {
     @today == old @today and @listing == old @listing
@@ -120,6 +123,11 @@ fn counts_in(report: Report, year: Int, counting: Counting) -> Bool {
 
 // Counts the distinct birds with an accepted sighting in the recent years up to this one.
 pub fn Species.bird_count(self, year: Int, counting: Counting) -> Size {
+  claim result == recent_birds(@reports, @birds, year, counting)
+
+  // However many people report one bird, it doesn't count twice.
+  claim if every label in @birds.labels { label == @birds.labels[0] } { result <= 1 }
+
   @birds.count(@reports.map(report => counts_in(report, year, counting)))
 }
 
@@ -140,11 +148,16 @@ fn Species.begin_day(edit self, day: Date, counting: Counting) {
   require day > @today
 
   claim @today == day and @keeps_past_of(old self)
+  claim identical(@reports, old @reports) and @birds == old @birds and not @has_news
+  claim every skipped: Date {
+    if old @today <= skipped < day { @listing.is_listed_on(skipped) == (old self).is_listed() }
+  }
+
   claim @listing.is_listed_on(day)
     == (not @is_common
       and counting.needs_review(
         (old @listing).is_listed_on(old @today),
-        (old self).bird_count(day.year, counting),
+        recent_birds(@reports, @birds, day.year, counting),
       ))
 
   @listing.decide(@decision_for(day, counting))
@@ -158,6 +171,12 @@ pub fn Species.advance_to(edit self, day: Date, counting: Counting) {
   require day >= @today
 
   claim @today == day and @keeps_past_of(old self)
+  claim identical(@reports, old @reports) and @birds == old @birds
+
+  // Skipping days gives the same list as looking at each of them would.
+  claim if (old self).is_up_to_date(counting) {
+    @is_up_to_date(counting) and @follows_counts_after(old @today, counting)
+  }
 
   if @has_news and day > @today {
     @begin_day(@today.plus_days(1) else panic("there's a later day"), counting)
@@ -165,6 +184,11 @@ pub fn Species.advance_to(edit self, day: Date, counting: Counting) {
 
   while @today.year < day.year {
     invariant old @today <= @today <= day and @keeps_past_of(old self)
+    invariant identical(@reports, old @reports) and @birds == old @birds
+    invariant not @has_news or @today == day
+    invariant if (old self).is_up_to_date(counting) {
+      @is_up_to_date(counting) and @follows_counts_after(old @today, counting)
+    }
 
     @begin_day(Date { year: @today.year + 1, month: 1, day: 1 }, counting)
   }
@@ -188,4 +212,47 @@ pub spec fn Species.is_same_species(self, earlier: Species) -> Bool {
 pub spec fn Species.keeps_reports_of(self, earlier: Species) -> Bool {
   @reports.size >= earlier.reports.size
     and every at, report in earlier.reports { @reports[at].keeps_past_of(report) }
+}
+
+// Whether there's a report here that's accepted, and was seen in the recent years up to this one.
+spec fn is_counted(reports: [Report], at: Int, year: Int, counting: Counting) -> Bool {
+  reports.get(at) is some(report)
+    and year - counting.years < report.seen.year <= year
+    and (report.status is :accepted
+      or (report.status is :unreviewed and counting.counts_unreviewed))
+}
+
+// Each bird counts once, for the first of its reports that counts.
+pub spec fn recent_birds(reports: [Report], birds: Birds, year: Int, counting: Counting) -> Int {
+  claim 0 <= result <= reports.size
+
+  range_list(0, reports.size).count(at => {
+    is_counted(reports, at, year, counting) and not any earlier in 0..at {
+      is_counted(reports, earlier, year, counting)
+        and birds.labels.get(earlier) == birds.labels.get(at)
+    }
+  })
+}
+
+// Whether its birds put it on the list for a day of this year, given where it was the day before.
+pub spec fn Species.belongs_on_list(self, was_listed: Bool, year: Int, counting: Counting) -> Bool {
+  enough = if was_listed { Int(counting.remove_at) } else { Int(counting.restore_below) }
+  not @is_common and recent_birds(@reports, @birds, year, counting) < enough
+}
+
+// Unless there's news, another look at the list this year would leave it as it is.
+pub spec fn Species.is_up_to_date(self, counting: Counting) -> Bool {
+  @has_news or @is_listed() == @belongs_on_list(@is_listed(), @today.year, counting)
+}
+
+// On each day after `start`, up to today, its place follows from its birds and the day before.
+pub spec fn Species.follows_counts_after(self, start: Date, counting: Counting) -> Bool {
+  every eve: Date {
+    every day: Date {
+      if start <= eve and day <= @today and epoch_day(day) == epoch_day(eve) + 1 {
+        @listing.is_listed_on(day)
+          == @belongs_on_list(@listing.is_listed_on(eve), day.year, counting)
+      }
+    }
+  }
 }
