@@ -59,6 +59,11 @@ pub fn Name.is_among(self, names: [Name]) -> Bool {
   names.any(name => @matches(name))
 }
 
+// The same for claims to use, on a list of any size.
+pub spec fn Name.is_in(self, names: [Name]) -> Bool {
+  any name in names { name.key == @key }
+}
+
 pub fn are_distinct(names: [Name]) -> Bool {
   claim result == names.all_distinct(name => name.key)
 

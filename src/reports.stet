@@ -121,13 +121,13 @@ fn Report.keep_ballots_of(edit self, panel: [Name]) {
 fn Report.close_if_complete(edit self, panel: [Name], voting: Voting, today: Date) {
   require @status is :voting
 
-  spec is_complete = (old @ballots).size >= voting.quorum and every member in panel {
+  spec can_close = (old @ballots).size >= voting.quorum and every member in panel {
     (old @ballots).has(member.key)
       or member.is_among(old @observers)
       or member.is_among(old @recused)
   }
 
-  claim if is_complete {
+  claim if can_close {
     match voting.outcome(old @splits, (old self).tally()) {
       :accepted => @status is :accepted
       :rejected => @status is :rejected
@@ -159,9 +159,29 @@ fn Report.close_if_complete(edit self, panel: [Name], voting: Voting, today: Dat
 // the panel may have changed.
 pub fn Report.settle(edit self, panel: [Name], voting: Voting, today: Date) {
   claim (@status is :unreviewed) == (old @status is :unreviewed)
+  claim @observers == old @observers and @recused == old @recused
+  claim if panel.all_distinct(member => member.key) {
+    @follows(old self, SpecMap.of(old @ballots), @voters(panel), voting, today)
+  }
 
   if @status is not :voting { return }
   @keep_ballots_of(panel)
+  spec voters = @voters(panel)
+  spec cast = SpecMap.of(old @ballots)
+  spec kept = SpecMap.of(@ballots)
+  proof if panel.all_distinct(member => member.key) {
+    prove @holds(cast, voters)
+    count_by_voters(kept, voters)
+    prove every voter in voters { kept.get(voter.key) == cast.get(voter.key) }
+    prove @tally().accepts == votes(:accept, cast, voters)
+    prove @tally().rejects == votes(:reject, cast, voters)
+    prove (every voter in voters { cast.has(voter.key) }) == every member in panel {
+      @ballots.has(member.key) or member.is_among(@observers) or member.is_among(@recused)
+    }
+
+    prove if every voter in voters { cast.has(voter.key) } { @ballots.size == voters.size }
+  }
+
   @close_if_complete(panel, voting, today)
 }
 
@@ -172,4 +192,90 @@ pub spec fn Report.keeps_past_of(self, earlier: Report) -> Bool {
     and earlier.past_rounds.is_prefix_of(@past_rounds)
     and earlier.observers.is_prefix_of(@observers)
     and earlier.recused.is_prefix_of(@recused)
+}
+
+// Those on the panel who may vote on this report.
+pub spec fn Report.voters(self, panel: [Name]) -> [Name] {
+  panel.filter(member => not member.is_in(@observers) and not member.is_in(@recused))
+}
+
+pub type Ballots = SpecMap<Text, Vote>
+
+// Whether everyone has voted, and they make a quorum.
+pub spec fn is_complete(ballots: Ballots, voters: [Name], voting: Voting) -> Bool {
+  voters.size >= voting.quorum and every voter in voters { ballots.has(voter.key) }
+}
+
+// Each voter counts once, and nobody else counts at all.
+spec fn votes(vote: Vote, ballots: Ballots, voters: [Name]) -> Int {
+  voters.count(voter => ballots.get(voter.key) == vote)
+}
+
+// Whether it holds these voters' ballots, and no others.
+spec fn Report.holds(self, ballots: Ballots, voters: [Name]) -> Bool {
+  every key: Text {
+    @ballots.get(key)
+      == if any voter in voters { voter.key == key } { ballots.get(key) } else { none }
+  }
+}
+
+// The rules of a round. This is what `earlier` has to become, once it has these ballots and these
+// are the members who may vote on it.
+pub spec fn Report.follows(
+  self,
+  earlier: Report,
+  ballots: Ballots,
+  voters: [Name],
+  voting: Voting,
+  today: Date,
+) -> Bool {
+  if earlier.status is not :voting { return identical(self, earlier) }
+  if not is_complete(ballots, voters, voting) {
+    return @status is :voting
+      and @past_rounds == earlier.past_rounds
+      and @splits == earlier.splits
+      and @holds(ballots, voters)
+  }
+
+  round = @past_rounds.last() else return false
+  @past_rounds == earlier.past_rounds + [round]
+    and round.ended == today
+    and round.tally.accepts == votes(:accept, ballots, voters)
+    and round.tally.rejects == votes(:reject, ballots, voters)
+    and match voting.verdict(earlier.splits, round.tally) {
+      some(:accepted) =>
+        round.ending is :accepted and @status is :accepted and @holds(ballots, voters)
+      some(:rejected) =>
+        round.ending is :rejected and @status is :rejected and @holds(ballots, voters)
+      some(:split) => round.ending is :split
+        and @status is :voting
+        and @ballots.is_empty()
+        and @splits == earlier.splits + 1
+      none => false
+    }
+}
+
+// Counting the ballots is the same as counting those who cast them.
+proof fn count_by_voters(ballots: Ballots, voters: [Name]) {
+  require voters.all_distinct(voter => voter.key)
+  require every key, _ in ballots {
+    any voter in voters { voter.key == key }
+  }
+
+  decreases voters.size
+
+  claim ballots.size() == voters.count(voter => ballots.has(voter.key))
+  claim ballots.entry_list().count(entry => entry.value is :accept)
+    == votes(:accept, ballots, voters)
+  claim ballots.size() == votes(:accept, ballots, voters) + votes(:reject, ballots, voters)
+
+  if voters.last() is some(last) {
+    others = voters[..voters.size - 1]
+    rest = ballots.without(last.key)
+    prove every voter in others { rest.get(voter.key) == ballots.get(voter.key) }
+    count_by_voters(rest, others)
+    prove others.count(voter => rest.has(voter.key))
+      == others.count(voter => ballots.has(voter.key))
+    prove votes(:accept, rest, others) == votes(:accept, ballots, others)
+  }
 }

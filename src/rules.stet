@@ -42,6 +42,8 @@ pub fn Voting.outcome(self, splits: Size, tally: Tally) -> Outcome {
   claim (result is :accepted) == can_accept
   claim (result is :split) == (not can_accept and not can_reject and splits + 1 < @rounds.size)
 
+  claim result == @verdict(splits, tally)
+
   // Whatever the thresholds, they never overrule a committee that agrees.
   claim if tally.rejects == 0 { result is :accepted }
   claim if tally.accepts == 0 or can_reject { result is :rejected }
@@ -51,6 +53,17 @@ pub fn Voting.outcome(self, splits: Size, tally: Tally) -> Outcome {
   if 100 * tally.accepts >= needed.accept_percent * ballots { return :accepted }
   if 100 * tally.rejects >= needed.reject_percent * ballots { return :rejected }
   if splits + 1 < @rounds.size { :split } else { :rejected }
+}
+
+// The same for claims to use, since it has a value for every input.
+pub spec fn Voting.verdict(self, splits: Int, tally: Tally) -> Outcome? {
+  opaque
+
+  needed = try @rounds.get(splits)
+  cast = tally.accepts + tally.rejects
+  if 100 * tally.accepts >= needed.accept_percent * cast { return :accepted }
+  can_go_around = 100 * tally.rejects < needed.reject_percent * cast and splits + 1 < @rounds.size
+  if can_go_around { :split } else { :rejected }
 }
 
 pub data Counting {
