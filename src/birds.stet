@@ -17,6 +17,10 @@ pub fn Birds.reports_with(self, report: Int) -> List<Int> {
     result.has(other) == (0 <= other < @labels.size and @are_same(report, other))
   }
 
+  claim every later in 0..result.size {
+    every earlier in 0..later { result[earlier] < result[later] }
+  }
+
   var reports = List<Int>()
   wanted = @labels[report]
   for at, label in @labels {
@@ -29,6 +33,7 @@ pub fn Birds.reports_with(self, report: Int) -> List<Int> {
 // A new report is of a bird of its own.
 pub fn Birds.add_report(edit self) {
   claim @labels == old @labels + [old @unused_label]
+  claim @has_added_one(old self)
 
   @labels.push(@unused_label)
   @unused_label += 1
@@ -38,15 +43,7 @@ pub fn Birds.add_report(edit self) {
 pub fn Birds.merge(edit self, reports: [Int]) {
   require every report in reports { 0 <= report < @labels.size }
 
-  claim @labels.size == old @labels.size
-  claim every a in 0..@labels.size {
-    every b in 0..@labels.size {
-      @are_same(a, b)
-        == ((old self).are_same(a, b)
-          or (reports.any(report => (old self).are_same(a, report))
-            and reports.any(report => (old self).are_same(b, report))))
-    }
-  }
+  claim @has_merged(old self, reports)
 
   @labels = @labels.map(label => {
     if reports.any(report => @labels[report] == label) { @unused_label } else { label }
@@ -57,12 +54,7 @@ pub fn Birds.merge(edit self, reports: [Int]) {
 
 // Makes the report a bird of its own again. The rest of its group stays together.
 pub fn Birds.separate(edit self, report: Int) {
-  claim @labels.size == old @labels.size
-  claim every a in 0..@labels.size {
-    every b in 0..@labels.size {
-      @are_same(a, b) == if a == report or b == report { a == b } else { (old self).are_same(a, b) }
-    }
-  }
+  claim @has_separated(old self, report)
 
   @labels[report] = @unused_label
   @unused_label += 1
@@ -93,5 +85,31 @@ pub fn Birds.count(self, is_chosen: [Bool]) -> Size {
 pub spec fn Birds.is_first_chosen(self, is_chosen: [Bool], at: Int) -> Bool {
   is_chosen.get(at) == true and not any earlier in 0..at {
     is_chosen.get(earlier) == true and @labels.get(earlier) == @labels.get(at)
+  }
+}
+
+pub spec fn Birds.has_added_one(self, earlier: Birds) -> Bool {
+  @labels.last() is some(label)
+    and @labels == earlier.labels + [label]
+    and not earlier.labels.has(label)
+}
+
+pub spec fn Birds.has_merged(self, earlier: Birds, reports: [Int]) -> Bool {
+  @labels.size == earlier.labels.size and every a, label_of_a in earlier.labels {
+    every b, label_of_b in earlier.labels {
+      (@labels[a] == @labels[b])
+        == (label_of_a == label_of_b
+          or (reports.any(report => earlier.labels.get(report) == label_of_a)
+            and reports.any(report => earlier.labels.get(report) == label_of_b)))
+    }
+  }
+}
+
+pub spec fn Birds.has_separated(self, earlier: Birds, report: Int) -> Bool {
+  @labels.size == earlier.labels.size and every a, label_of_a in earlier.labels {
+    every b, label_of_b in earlier.labels {
+      (@labels[a] == @labels[b])
+        == if a == report or b == report { a == b } else { label_of_a == label_of_b }
+    }
   }
 }

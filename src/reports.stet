@@ -2,6 +2,8 @@
 //
 // Where a method takes a `panel`, that's the sitting members who have no conflict through another
 // report. A report knows its own observers, and keeps them out itself.
+part proofs/reports
+
 import time { Date }
 import ./names { Name }
 import ./refusals { Refusal }
@@ -74,6 +76,7 @@ pub fn Report.cast(edit self, member: Name, vote: Vote, round: Int?) {
     other == member.key or @ballots.get(other) == (old @ballots).get(other)
   }
 
+  claim identical(self, Report { ..old self, ballots: @ballots })
   claim if fails { identical(self, old self) }
 
   @check_open()
@@ -98,7 +101,7 @@ pub fn Report.recuse(edit self, member: Name) {
 pub fn Report.add_evidence(edit self, observers: [Name], today: Date) {
   claim @status == if old @status is :unreviewed { Status.unreviewed } else { Status.voting }
   claim @ballots.is_empty() and @splits == 0
-  claim @observers == old @observers + observers
+  claim @has_restarted(old self, observers, today)
 
   if @status is :voting and not @ballots.is_empty() { @record_round(today, :set_aside) }
   if @status is not :unreviewed { @status = :voting }
@@ -229,6 +232,8 @@ pub spec fn Report.follows(
   voting: Voting,
   today: Date,
 ) -> Bool {
+  opaque
+
   if earlier.status is not :voting { return identical(self, earlier) }
   if not is_complete(ballots, voters, voting) {
     return @status is :voting
@@ -255,27 +260,50 @@ pub spec fn Report.follows(
     }
 }
 
-// Counting the ballots is the same as counting those who cast them.
-proof fn count_by_voters(ballots: Ballots, voters: [Name]) {
-  require voters.all_distinct(voter => voter.key)
-  require every key, _ in ballots {
-    any voter in voters { voter.key == key }
+// An open round has ballots only from these voters, and can't be closed yet.
+pub spec fn Report.is_settled(self, voters: [Name], voting: Voting) -> Bool {
+  if @status is :voting {
+    not is_complete(SpecMap.of(@ballots), voters, voting) and every key, _ in @ballots {
+      any voter in voters { voter.key == key }
+    }
   }
+}
 
-  decreases voters.size
+pub spec fn Report.is_new(self, id: Name, seen: Date, observers: [Name]) -> Bool {
+  @id == id
+    and @seen == seen
+    and @observers == observers
+    and @status is :voting | :unreviewed
+    and @recused.is_empty()
+    and @ballots.is_empty()
+    and @past_rounds.is_empty()
+    and @splits == 0
+}
 
-  claim ballots.size() == voters.count(voter => ballots.has(voter.key))
-  claim ballots.entry_list().count(entry => entry.value is :accept)
-    == votes(:accept, ballots, voters)
-  claim ballots.size() == votes(:accept, ballots, voters) + votes(:reject, ballots, voters)
+pub spec fn Report.has_recused(self, earlier: Report, member: Name) -> Bool {
+  @observers == earlier.observers
+    and @recused
+      == if member.is_in(earlier.recused) { earlier.recused } else { earlier.recused + [member] }
+}
 
-  if voters.last() is some(last) {
-    others = voters[..voters.size - 1]
-    rest = ballots.without(last.key)
-    prove every voter in others { rest.get(voter.key) == ballots.get(voter.key) }
-    count_by_voters(rest, others)
-    prove others.count(voter => rest.has(voter.key))
-      == others.count(voter => ballots.has(voter.key))
-    prove votes(:accept, rest, others) == votes(:accept, ballots, others)
-  }
+// Voting has begun afresh, unless it needs no review. A round with ballots in it was set aside.
+pub spec fn Report.has_restarted(
+  self,
+  earlier: Report,
+  more_observers: [Name],
+  today: Date,
+) -> Bool {
+  @status == (if earlier.status is :unreviewed { Status.unreviewed } else { Status.voting })
+    and @ballots.is_empty()
+    and @splits == 0
+    and @observers == earlier.observers + more_observers
+    and @recused == earlier.recused
+    and if earlier.status is :voting and not earlier.ballots.is_empty() {
+      @past_rounds.last() is some(round)
+        and @past_rounds == earlier.past_rounds + [round]
+        and round.ending is :set_aside
+        and round.ended == today
+    } else {
+      @past_rounds == earlier.past_rounds
+    }
 }

@@ -1,10 +1,15 @@
 // One species: its reports, the birds that they add up to, and its place on the review list.
+part proofs/species
+
 import time { Date, epoch_day }
 import ./birds { Birds }
 import ./listings { Change, Listing }
 import ./names { Name }
 import ./refusals { Refusal }
-import ./reports { Report, Vote }
+import ./reports {
+  Ballots, Report, Vote, empty_round_stays, only_voters_matter, settled_report_can_stay,
+  stays_settled,
+}
 import ./rules { Counting, Voting }
 
 // The committee as it sits today.
@@ -47,30 +52,100 @@ pub fn Species.add_report(edit self, id: Name, seen: Date, observers: [Name]) ->
 
   claim result == old @reports.size and @reports.size == result + 1
   claim @reports[result].seen == seen and @reports[result].observers == observers
+  claim @took_report(old self, id, seen, observers)
+  claim every sitting: Sitting {
+    if (old self).is_settled(sitting) { @is_settled(sitting) }
+  }
 
   @reports.push(Report.new(id, seen, observers, @listing.is_listed_on(seen)))
   @birds.add_report()
   @has_news = true
+  prove every sitting: Sitting {
+    if (old self).is_settled(sitting) { @is_settled(sitting) }
+  } by {
+    untouched_reports_follow(self, old self, sitting)
+  }
+
   @reports.size - 1
 }
 
 // Lists the members who aren't an observer on any report of this report's bird.
 pub fn Species.panel(self, at: Int, members: [Name]) -> List<Name> {
+  claim result == @impartial(at, members)
+
   same_bird = @birds.reports_with(at)
+  prove every member in members {
+    @saw_bird(at, member) == same_bird.any(other => member.is_among(@reports[other].observers))
+  } by {
+    prove every other in 0..@reports.size { same_bird.has(other) == @birds.are_same(at, other) }
+  }
+
   members.filter(member => not same_bird.any(other => member.is_among(@reports[other].observers)))
 }
 
 // Settles every report of this report's bird, since they share a panel.
 fn Species.settle_bird(edit self, at: Int, sitting: Sitting) {
+  claim @has_news and @has_conflicts_of(old self)
+  claim every other, earlier in old @reports {
+    if @birds.are_same(at, other) {
+      not sitting.is_valid() or @follows(other, earlier, SpecMap.of(earlier.ballots), sitting)
+    } else {
+      identical(@reports[other], earlier)
+    }
+  }
+
   panel = @panel(at, sitting.members)
-  for other in @birds.reports_with(at) { @reports[other].settle(panel, sitting.voting, @today) }
+  same_bird = @birds.reports_with(at)
+  for done, other in same_bird {
+    invariant @has_conflicts_of(old self)
+    invariant every index, earlier in old @reports {
+      if same_bird[..done].has(index) {
+        not sitting.is_valid()
+          or @reports[index].follows(
+            earlier,
+            SpecMap.of(earlier.ballots),
+            earlier.voters(panel),
+            sitting.voting,
+            @today,
+          )
+      } else {
+        identical(@reports[index], earlier)
+      }
+    }
+
+    @reports[other].settle(panel, sitting.voting, @today)
+  }
+
+  prove every other in same_bird { @impartial(other, sitting.members) == panel } by {
+    same_panel(self, other, old self, at, sitting.members)
+  }
+
   @has_news = true
 }
 
 // Call this when the members have changed.
 pub fn Species.settle_all(edit self, sitting: Sitting) {
+  claim @has_conflicts_of(old self)
+  claim if sitting.is_valid() {
+    @rounds_follow(old self, sitting, apart_from: none) and @is_settled(sitting)
+  }
+
   for at in 0..@reports.size {
+    invariant @has_conflicts_of(old self)
+    invariant not sitting.is_valid() or every other, earlier in old @reports {
+      @follows(other, earlier, SpecMap.of(earlier.ballots), sitting)
+        or (other >= at and identical(@reports[other], earlier))
+    }
+
+    spec before = self
     if @reports[at].status is :voting { @settle_bird(at, sitting) }
+    prove every other in 0..@reports.size {
+      @voters(other, sitting) == before.voters(other, sitting)
+    } by {
+      same_panel(self, other, before, other, sitting.members)
+    }
+
+    proof settled_report_can_stay(@reports[at], @voters(at, sitting), sitting.voting, @today)
   }
 }
 
@@ -82,35 +157,107 @@ pub fn Species.cast(edit self, at: Int, member: Name, vote: Vote, round: Int?, s
     }
   }
 
+  claim succeeds == (old self).can_take_ballot(at, member, round, sitting)
+  claim if succeeds and (old self).is_settled(sitting) {
+    @took_ballot(old self, at, member, vote, sitting) and @is_settled(sitting)
+  }
+
   if not member.is_among(sitting.members) { fail Refusal.not_a_member }
   if not member.is_among(@panel(at, sitting.members)) { fail Refusal.own_sighting }
   @reports[at].cast(member, vote, round)
+  prove @keeps_reports_of(old self)
+  spec between = @reports[at]
   @settle_bird(at, sitting)
+  prove @keeps_reports_of(old self)
+  proof {
+    earlier = (old @reports)[at]
+    ballots = SpecMap.of(earlier.ballots).with_entry(member.key, vote)
+    only_voters_matter(
+      @reports[at],
+      between,
+      earlier,
+      ballots,
+      @voters(at, sitting),
+      sitting.voting,
+      @today,
+    )
+  }
+
+  proof untouched_reports_follow(self, old self, sitting)
 }
 
 pub fn Species.recuse(edit self, at: Int, member: Name, sitting: Sitting) {
+  claim succeeds == (old self).can_take_recusal(at, member, sitting)
+  claim if succeeds and (old self).is_settled(sitting) {
+    @took_recusal(old self, at, member, sitting) and @is_settled(sitting)
+  }
+
   if not member.is_among(sitting.members) { fail Refusal.not_a_member }
   @reports[at].recuse(member)
+  spec between = @reports[at]
   @settle_bird(at, sitting)
+  proof {
+    earlier = (old @reports)[at]
+    ballots = SpecMap.of(earlier.ballots)
+    only_voters_matter(
+      @reports[at],
+      between,
+      earlier,
+      ballots,
+      @voters(at, sitting),
+      sitting.voting,
+      @today,
+    )
+  }
+
+  proof untouched_reports_follow(self, old self, sitting)
 }
 
 pub fn Species.add_evidence(edit self, at: Int, observers: [Name], sitting: Sitting) {
+  claim if (old self).is_settled(sitting) {
+    @took_evidence(old self, at, observers, sitting) and @is_settled(sitting)
+  }
+
   @reports[at].add_evidence(observers, @today)
+  spec between = @reports[at]
   @settle_bird(at, sitting)
+  prove every other in 0..@reports.size {
+    @birds.are_same(at, other) or every member in sitting.members {
+      @saw_bird(other, member) == (old self).saw_bird(other, member)
+    }
+  }
+
+  proof empty_round_stays(@reports[at], between, @voters(at, sitting), sitting.voting, @today)
+  proof untouched_reports_follow(self, old self, sitting)
 }
 
 pub fn Species.merge(edit self, reports: [Int], sitting: Sitting) {
   require reports.size > 0
 
+  claim if (old self).is_settled(sitting) {
+    @took_merger(old self, reports, sitting) and @is_settled(sitting)
+  }
+
   // allow(slow-guard): it only loops over the reports that the ruling names.
   @birds.merge(reports)
   @settle_bird(reports[0], sitting)
+  proof untouched_reports_follow(self, old self, sitting)
 }
 
 // There's nothing to settle, since this can only add to the members who owe a vote.
 pub fn Species.separate(edit self, at: Int) {
+  claim identical(@reports, old @reports) and @birds.has_separated(old @birds, at)
+  claim every sitting: Sitting {
+    if (old self).is_settled(sitting) { @is_settled(sitting) }
+  }
+
   @birds.separate(at)
   @has_news = true
+  prove every sitting: Sitting {
+    if (old self).is_settled(sitting) { @is_settled(sitting) }
+  } by {
+    more_voters_close_nothing(self, sitting, old self, sitting)
+  }
 }
 
 fn counts_in(report: Report, year: Int, counting: Counting) -> Bool {
@@ -255,4 +402,152 @@ pub spec fn Species.follows_counts_after(self, start: Date, counting: Counting) 
       }
     }
   }
+}
+
+pub spec fn Sitting.is_valid(self) -> Bool { @members.all_distinct(member => member.key) }
+
+// Whether this person is an observer on any report of this report's bird.
+pub spec fn Species.saw_bird(self, at: Int, person: Name) -> Bool {
+  any other, report in @reports {
+    @birds.labels.get(other) == @birds.labels.get(at) and person.is_in(report.observers)
+  }
+}
+
+pub spec fn Species.impartial(self, at: Int, members: [Name]) -> [Name] {
+  members.filter(member => not @saw_bird(at, member))
+}
+
+// The members who didn't see the report's bird, and haven't stood aside from it.
+pub spec fn Species.voters(self, at: Int, sitting: Sitting) -> [Name] {
+  claim if sitting.is_valid() { result.all_distinct(voter => voter.key) }
+  claim every person: Name {
+    result.has(person)
+      == (sitting.members.has(person)
+        and not @saw_bird(at, person)
+        and @reports.get(at) is some(its)
+        and not person.is_in(its.recused))
+  }
+
+  report = @reports.get(at) else return []
+  report.voters(@impartial(at, sitting.members))
+}
+
+// Nothing has changed who may vote on what.
+pub spec fn Species.has_conflicts_of(self, earlier: Species) -> Bool {
+  @birds == earlier.birds and @has_people_of(earlier, apart_from: none)
+}
+
+// The report here is what the rules of a round make of `earlier`, given these ballots.
+pub spec fn Species.follows(
+  self,
+  at: Int,
+  earlier: Report,
+  ballots: Ballots,
+  sitting: Sitting,
+) -> Bool {
+  @reports.get(at) is some(report)
+    and report.follows(earlier, ballots, @voters(at, sitting), sitting.voting, @today)
+}
+
+// So is each of `earlier`'s reports, given the ballots that it had.
+pub spec fn Species.rounds_follow(
+  self,
+  earlier: Species,
+  sitting: Sitting,
+  apart_from: Int?,
+) -> Bool {
+  every at, report in earlier.reports {
+    at == apart_from or @follows(at, report, SpecMap.of(report.ballots), sitting)
+  }
+}
+
+// No report has gained an observer or a recusal.
+pub spec fn Species.has_people_of(self, earlier: Species, apart_from: Int?) -> Bool {
+  @reports.size == earlier.reports.size and every at, report in earlier.reports {
+    at == apart_from
+      or (@reports[at].observers == report.observers and @reports[at].recused == report.recused)
+  }
+}
+
+pub spec fn Species.can_take_recusal(self, at: Int, member: Name, sitting: Sitting) -> Bool {
+  @reports.get(at) is some(report) and report.status is :voting and member.is_in(sitting.members)
+}
+
+pub spec fn Species.can_take_ballot(
+  self,
+  at: Int,
+  member: Name,
+  round: Int?,
+  sitting: Sitting,
+) -> Bool {
+  @reports.get(at) is some(report)
+    and report.status is :voting
+    and member.is_in(@voters(at, sitting))
+    and (round is none or round == report.past_rounds.size + 1)
+}
+
+pub spec fn Species.took_report(
+  self,
+  earlier: Species,
+  id: Name,
+  seen: Date,
+  observers: [Name],
+) -> Bool {
+  @reports.last() is some(report)
+    and identical(@reports, earlier.reports + [report])
+    and report.is_new(id, seen, observers)
+    and @birds.has_added_one(earlier.birds)
+}
+
+pub spec fn Species.took_ballot(
+  self,
+  earlier: Species,
+  at: Int,
+  member: Name,
+  vote: Vote,
+  sitting: Sitting,
+) -> Bool {
+  earlier.reports.get(at) is some(report)
+    and @has_conflicts_of(earlier)
+    and @follows(at, report, SpecMap.of(report.ballots).with_entry(member.key, vote), sitting)
+    and @rounds_follow(earlier, sitting, apart_from: at)
+}
+
+pub spec fn Species.took_recusal(
+  self,
+  earlier: Species,
+  at: Int,
+  member: Name,
+  sitting: Sitting,
+) -> Bool {
+  earlier.reports.get(at) is some(report)
+    and @birds == earlier.birds
+    and @has_people_of(earlier, apart_from: at)
+    and @reports[at].has_recused(report, member)
+    and @rounds_follow(earlier, sitting, apart_from: none)
+}
+
+pub spec fn Species.took_evidence(
+  self,
+  earlier: Species,
+  at: Int,
+  observers: [Name],
+  sitting: Sitting,
+) -> Bool {
+  earlier.reports.get(at) is some(report)
+    and @birds == earlier.birds
+    and @has_people_of(earlier, apart_from: at)
+    and @reports[at].has_restarted(report, observers, @today)
+    and @rounds_follow(earlier, sitting, apart_from: at)
+}
+
+pub spec fn Species.took_merger(self, earlier: Species, reports: [Int], sitting: Sitting) -> Bool {
+  @birds.has_merged(earlier.birds, reports)
+    and @has_people_of(earlier, apart_from: none)
+    and @rounds_follow(earlier, sitting, apart_from: none)
+}
+
+pub spec fn Species.is_settled(self, sitting: Sitting) -> Bool {
+  sitting.is_valid()
+    and every at, report in @reports { report.is_settled(@voters(at, sitting), sitting.voting) }
 }

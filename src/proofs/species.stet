@@ -1,0 +1,51 @@
+// Lemmas for the claims in species.stet and the modules above it.
+part of species
+
+// A panel depends only on who saw the bird.
+proof fn same_panel(a: Species, at: Int, b: Species, other: Int, members: [Name]) {
+  claim if every member in members { a.saw_bird(at, member) == b.saw_bird(other, member) } {
+    a.impartial(at, members) == b.impartial(other, members)
+  }
+}
+
+// An event needn't settle the reports of other birds.
+proof fn untouched_reports_follow(now: Species, earlier: Species, sitting: Sitting) {
+  claim every at, report in earlier.reports {
+    if earlier.is_settled(sitting)
+        and at < now.reports.size
+        and identical(now.reports[at], report)
+        and every member in sitting.members {
+          now.saw_bird(at, member) == earlier.saw_bird(at, member)
+        } {
+      now.follows(at, report, SpecMap.of(report.ballots), sitting)
+    }
+  } by {
+    same_panel(now, at, earlier, at, sitting.members)
+    settled_report_can_stay(report, now.voters(at, sitting), sitting.voting, now.today)
+  }
+}
+
+// Nothing needs settling when a member joins, or a report leaves its group.
+pub proof fn more_voters_close_nothing(
+  now: Species,
+  sitting: Sitting,
+  earlier: Species,
+  was_sitting: Sitting,
+) {
+  require earlier.is_settled(was_sitting), sitting.is_valid(), sitting.voting == was_sitting.voting
+  require identical(now.reports, earlier.reports)
+  require every member in was_sitting.members { sitting.members.has(member) }
+  require every at in 0..now.reports.size {
+    every member in was_sitting.members {
+      if now.saw_bird(at, member) { earlier.saw_bird(at, member) }
+    }
+  }
+
+  claim now.is_settled(sitting)
+
+  prove every at, report in now.reports {
+    report.is_settled(now.voters(at, sitting), sitting.voting)
+  } by {
+    stays_settled(report, earlier.voters(at, was_sitting), now.voters(at, sitting), sitting.voting)
+  }
+}
