@@ -5,7 +5,7 @@ import ./names { Name }
 import ./refusals { Refusal }
 import ./reports { Report }
 import ./rules { Counting, Rules }
-import ./species { Sitting, Species }
+import ./species { Sitting, Species, more_voters_close_nothing }
 
 // Where a report is kept: its species' position, and its own among that species' reports.
 pub data Place { species: Int, report: Int }
@@ -18,6 +18,8 @@ pub type Committee {
   pub readonly places: Map<Text, Place> = Map(),  // by the key of the report's id, oldest first
 }
   claim every each in @species { each.today == @today and each.is_up_to_date(@counting) }
+  // Each open round has ballots only from those who may vote on it, and isn't ready to close.
+  claim @sitting.is_valid() and every each in @species { each.is_settled(@sitting) }
   // No species is kept twice, which would split its count.
   claim @species.all_distinct(each => each.name.key)
   // An id leads to the report that has it, and every report can be reached by its id.
@@ -85,11 +87,19 @@ pub fn Committee.advance_to(edit self, day: Date) fails Refusal {
   if day < @today { fail :day_has_passed }
   if day == @today { return }
   for edit each in @species { each.advance_to(day, @counting) }
+  prove every at, each in @species { each.is_settled(@sitting) } by {
+    more_voters_close_nothing(each, @sitting, (old @species)[at], @sitting)
+  }
+
   @today = day
 }
 
 // Takes an event that happens today.
 pub fn Committee.apply(edit self, event: Event) fails Refusal {
+  claim succeeds == (old self).can_take(event)
+  claim if succeeds { @took(event, old self) }
+  claim @today == old @today
+
   match event {
     :sighting(sighting) => @add_sighting(sighting)
     :ballot(ballot) => {
@@ -104,7 +114,11 @@ pub fn Committee.apply(edit self, event: Event) fails Refusal {
       at = @place_of(evidence.report)
       @species[at.species].add_evidence(at.report, evidence.observers, @sitting)
     }
-    :same_bird(ruling) => @merge(ruling.reports.map(id => @place_of(id)))
+    :same_bird(ruling) => {
+      places = ruling.reports.map(id => @place_of(id))
+      prove places.map(place => place.report) == @positions(ruling.reports)
+      @merge(places)
+    }
     :different_bird(ruling) => {
       at = @place_of(ruling.report)
       @species[at.species].separate(at.report)
@@ -119,6 +133,9 @@ fn Committee.place_of(self, id: Name) -> Place {
 }
 
 fn Committee.add_sighting(edit self, sighting: Sighting) {
+  claim succeeds == (old self).can_take(:sighting(sighting))
+  claim if succeeds { @took_sighting(sighting, old self) } else { identical(self, old self) }
+
   if @places.has(sighting.report.key) { fail Refusal.id_taken }
   if sighting.seen > @today { fail Refusal.seen_in_future }
   at = @find_or_add_species(sighting.species)
@@ -134,6 +151,8 @@ fn Committee.find_or_add_species(edit self, name: Name) -> Int {
 }
 
 fn Committee.merge(edit self, places: [Place]) {
+  claim succeeds == every place in places { place.species == places[0].species }
+
   at = places[0].species
   if places.any(place => place.species != at) { fail Refusal.different_species }
   @species[at].merge(places.map(place => place.report), @sitting)
@@ -142,9 +161,15 @@ fn Committee.merge(edit self, places: [Place]) {
 fn Committee.add_member(edit self, member: Name) {
   if member.is_among(@sitting.members) { fail Refusal.already_a_member }
   @sitting.members.push(member)
+  prove every each in @species { each.is_settled(@sitting) } by {
+    more_voters_close_nothing(each, @sitting, each, old @sitting)
+  }
 }
 
 fn Committee.remove_member(edit self, member: Name) {
+  claim succeeds == member.is_in(old @sitting.members)
+  claim if succeeds { @took_departure(member, old self) } else { identical(self, old self) }
+
   if not member.is_among(@sitting.members) { fail Refusal.not_a_member }
   @sitting.members.retain(other => not other.matches(member))
   for edit each in @species { each.settle_all(@sitting) }
@@ -163,5 +188,91 @@ pub spec fn Committee.began_with(self, rules: Rules, first_day: Date) -> Bool {
         and every day: Date {
           if day <= first_day { each.listing.is_listed_on(day) != each.is_common }
         }
+    }
+}
+
+// Whether an event counts.
+pub spec fn Committee.can_take(self, event: Event) -> Bool {
+  match event {
+    :sighting(sighting) => not @places.has(sighting.report.key) and sighting.seen <= @today
+    :ballot(ballot) => @places.get(ballot.report.key) is some(at)
+      and @species[at.species].can_take_ballot(at.report, ballot.member, ballot.round, @sitting)
+    :recusal(recusal) => @places.get(recusal.report.key) is some(at)
+      and @species[at.species].can_take_recusal(at.report, recusal.member, @sitting)
+    :evidence(evidence) => @places.has(evidence.report.key)
+    :same_bird(ruling) => @places.get(ruling.reports[0].key) is some(first)
+      and every id in ruling.reports {
+        @places.get(id.key) is some(at) and at.species == first.species
+      }
+    :different_bird(ruling) => @places.has(ruling.report.key)
+    :join(change) => not change.member.is_in(@sitting.members)
+    :leave(change) => change.member.is_in(@sitting.members)
+  }
+}
+
+// Whether this is what an event that counts makes of `earlier`.
+pub spec fn Committee.took(self, event: Event, earlier: Committee) -> Bool {
+  match event {
+    :sighting(sighting) => @took_sighting(sighting, earlier)
+    :ballot(ballot) => @only_change(ballot.report, earlier) is some((now, was, at))
+      and now.took_ballot(was, at, ballot.member, ballot.vote, @sitting)
+    :recusal(recusal) => @only_change(recusal.report, earlier) is some((now, was, at))
+      and now.took_recusal(was, at, recusal.member, @sitting)
+    :evidence(evidence) => @only_change(evidence.report, earlier) is some((now, was, at))
+      and now.took_evidence(was, at, evidence.observers, @sitting)
+    :same_bird(ruling) => @only_change(ruling.reports[0], earlier) is some((now, was, _))
+      and now.took_merger(was, earlier.positions(ruling.reports), @sitting)
+    :different_bird(ruling) => @only_change(ruling.report, earlier) is some((now, was, at))
+      and identical(now.reports, was.reports)
+      and now.birds.has_separated(was.birds, at)
+    :join(change) => @sitting.members == earlier.sitting.members + [change.member]
+      and identical(@places, earlier.places)
+      and identical(@species, earlier.species)
+    :leave(change) => @took_departure(change.member, earlier)
+  }
+}
+
+// If nothing has changed but this report's species, returns that as it is and as it was, and the
+// report's position in it.
+spec fn Committee.only_change(self, id: Name, earlier: Committee) -> (Species, Species, Int)? {
+  at = try earlier.places.get(id.key)
+  now = try @species.get(at.species)
+  was = try earlier.species.get(at.species)
+  is_only_change = @sitting == earlier.sitting
+    and identical(@places, earlier.places)
+    and identical(@species, earlier.species.with_item_at(at.species, now))
+  if is_only_change { (now, was, at.report) } else { none }
+}
+
+// Where these reports are among their species'. One that's unknown is nowhere.
+spec fn Committee.positions(self, ids: [Name]) -> [Int] {
+  ids.map(id => @places.get(id.key)?.report else -1)
+}
+
+// The report has gone to the species of its name, which is added if it's new.
+spec fn Committee.took_sighting(self, sighting: Sighting, earlier: Committee) -> Bool {
+  at = @places.get(sighting.report.key) else return false
+  now = @species.get(at.species) else return false
+  known = if at.species < earlier.species.size {
+    earlier.species
+  } else {
+    earlier.species + [Species.new(sighting.species, false, @today)]
+  }
+
+  was = known.get(at.species) else return false
+  now.name.key == sighting.species.key
+    and now.took_report(was, sighting.report, sighting.seen, sighting.observers)
+    and identical(@species, known.with_item_at(at.species, now))
+    and @places.keys() == earlier.places.keys() + [sighting.report.key]
+    and @sitting == earlier.sitting
+}
+
+spec fn Committee.took_departure(self, member: Name, earlier: Committee) -> Bool {
+  @sitting.members == earlier.sitting.members.filter(other => other.key != member.key)
+    and identical(@places, earlier.places)
+    and @species.size == earlier.species.size
+    and every at, was in earlier.species {
+      @species[at].has_conflicts_of(was)
+        and @species[at].rounds_follow(was, @sitting, apart_from: none)
     }
 }
