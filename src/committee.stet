@@ -5,7 +5,7 @@ import ./names { Name }
 import ./refusals { Refusal }
 import ./reports { Report }
 import ./rules { Counting, Rules }
-import ./species { Sitting, Species, more_voters_close_nothing }
+import ./species { Sitting, Species, more_voters_close_nothing, rounds_do_no_harm }
 
 // Where a report is kept: its species' position, and its own among that species' reports.
 pub data Place { species: Int, report: Int }
@@ -99,6 +99,14 @@ pub fn Committee.apply(edit self, event: Event) fails Refusal {
   claim succeeds == (old self).can_take(event)
   claim if succeeds { @took(event, old self) }
   claim @today == old @today
+
+  // Whatever the event, a verdict that it brings is fair, and only evidence undoes one.
+  claim every at, was in old @species {
+    @species[at].decided_fairly(was, @sitting)
+      and (event is :evidence(_) or @species[at].keeps_verdicts_of(was))
+  } by {
+    if succeeds { events_do_no_harm(self, event, old self, at) }
+  }
 
   match event {
     :sighting(sighting) => @add_sighting(sighting)
@@ -275,4 +283,23 @@ spec fn Committee.took_departure(self, member: Name, earlier: Committee) -> Bool
       @species[at].has_conflicts_of(was)
         and @species[at].rounds_follow(was, @sitting, apart_from: none)
     }
+}
+
+// Whatever has happened, no open round has a ballot from somebody who saw the bird, or who has left
+// the committee.
+pub proof fn open_ballots_are_clean(committee: Committee) {
+  claim every each in committee.species {
+    every at, report in each.reports {
+      if report.status is :voting { each.is_clean(at, committee.sitting) }
+    }
+  }
+}
+
+proof fn events_do_no_harm(now: Committee, event: Event, earlier: Committee, at: Int) {
+  require now.took(event, earlier), 0 <= at < earlier.species.size <= now.species.size
+
+  claim now.species[at].decided_fairly(earlier.species[at], now.sitting)
+  claim event is :evidence(_) or now.species[at].keeps_verdicts_of(earlier.species[at])
+
+  rounds_do_no_harm(now.species[at], earlier.species[at], now.sitting)
 }

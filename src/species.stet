@@ -551,3 +551,45 @@ pub spec fn Species.is_settled(self, sitting: Sitting) -> Bool {
   sitting.is_valid()
     and every at, report in @reports { report.is_settled(@voters(at, sitting), sitting.voting) }
 }
+
+// The rest is what must never happen. It's worded without the rules above, so as not to share a
+// mistake in them.
+
+// Nobody who saw this report's bird has a ballot on it.
+spec fn Species.has_no_own_vote(self, at: Int) -> Bool {
+  @reports.get(at) is some(report) and every other, label in @birds.labels {
+    label != @birds.labels[at]
+      or every observer in @reports[other].observers { not report.ballots.has(observer.key) }
+  }
+}
+
+// Nor does anybody who isn't a member.
+pub spec fn Species.is_clean(self, at: Int, sitting: Sitting) -> Bool {
+  @has_no_own_vote(at) and every key, _ in @reports[at].ballots {
+    any member in sitting.members { member.key == key }
+  }
+}
+
+// Its ballots are clean, they make a quorum, and no member was passed over without a reason.
+spec fn Species.is_fair(self, at: Int, sitting: Sitting) -> Bool {
+  report = @reports.get(at) else return false
+  @is_clean(at, sitting)
+    and report.ballots.size >= sitting.voting.quorum
+    and every member in sitting.members {
+      report.ballots.has(member.key) or member.is_in(report.recused) or @saw_bird(at, member)
+    }
+}
+
+pub spec fn Species.decided_fairly(self, earlier: Species, sitting: Sitting) -> Bool {
+  every at, was in earlier.reports {
+    if was.status is :voting and @reports.get(at) is some(report) and report.status is not :voting {
+      @is_fair(at, sitting)
+    }
+  }
+}
+
+pub spec fn Species.keeps_verdicts_of(self, earlier: Species) -> Bool {
+  every at, was in earlier.reports {
+    was.status is :voting or (@reports.get(at) is some(report) and identical(report, was))
+  }
+}

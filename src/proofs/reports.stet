@@ -121,3 +121,29 @@ proof fn count_by_voters(ballots: Ballots, voters: [Name]) {
     prove votes(:accept, rest, others) == votes(:accept, ballots, others)
   }
 }
+
+// A verdict has a ballot from each voter and nobody else, and they make a quorum.
+pub proof fn verdict_is_complete(
+  report: Report,
+  earlier: Report,
+  ballots: Ballots,
+  voters: [Name],
+  voting: Voting,
+  today: Date,
+) {
+  about report.follows(earlier, ballots, voters, voting, today)
+  spec follows = report.follows(earlier, ballots, voters, voting, today)
+  spec is_verdict = follows
+    and earlier.status is :voting
+    and report.status is not :voting
+    and voters.all_distinct(voter => voter.key)
+  claim if follows and earlier.status is not :voting { identical(report, earlier) }
+  claim if is_verdict {
+    report.ballots.size >= voting.quorum and every key: Text {
+      report.ballots.has(key) == any voter in voters { voter.key == key }
+    }
+  }
+
+  unfold report.follows(earlier, ballots, voters, voting, today)
+  if is_verdict { count_by_voters(SpecMap.of(report.ballots), voters) }
+}

@@ -49,3 +49,36 @@ pub proof fn more_voters_close_nothing(
     stays_settled(report, earlier.voters(at, was_sitting), now.voters(at, sitting), sitting.voting)
   }
 }
+
+// The rules of a round give only fair verdicts, and leave a decided report alone.
+pub proof fn rounds_do_no_harm(now: Species, earlier: Species, sitting: Sitting) {
+  require sitting.is_valid()
+
+  claim every at, was in earlier.reports {
+    every ballots: Ballots {
+      if now.follows(at, was, ballots, sitting) {
+        if was.status is :voting {
+          now.reports[at].status is :voting or now.is_fair(at, sitting)
+        } else {
+          identical(now.reports[at], was)
+        }
+      }
+    }
+  }
+}
+
+// A voter is a member who didn't see the bird.
+pub proof fn voters_are_clean(species: Species, at: Int, sitting: Sitting) {
+  about species.is_clean(at, sitting)
+
+  require 0 <= at < species.reports.size
+  require every key, _ in species.reports[at].ballots {
+    any voter in species.voters(at, sitting) { voter.key == key }
+  }
+
+  claim species.is_clean(at, sitting)
+
+  prove every voter in species.voters(at, sitting) {
+    sitting.members.has(voter) and not species.saw_bird(at, voter)
+  }
+}
