@@ -48,6 +48,12 @@ pub type Committee {
         and @species[at].keeps_reports_of(earlier)
     }
   }
+  // A species that the rules don't name has always been on the list.
+  claim every pub method {
+    every at in old @species.size..@species.size {
+      not @species[at].is_common and every day: Date { @species[at].listing.is_listed_on(day) }
+    }
+  }
 
 pub fn Committee.new(rules: Rules, today: Date) -> Committee {
   claim result.today == today and result.sitting.members == rules.members
