@@ -287,6 +287,8 @@ fn Species.decision_for(self, day: Date, counting: Counting) -> Change {
 
 // The change that tomorrow will bring, if nothing more happens today.
 pub fn Species.coming_change(self, counting: Counting) -> Change? {
+  claim @is_coming(result, counting)
+
   decision = @decision_for(try @today.plus_days(1), counting)
   if decision.is_listed == @is_listed() { none } else { decision }
 }
@@ -404,6 +406,20 @@ pub spec fn Species.follows_counts_after(self, start: Date, counting: Counting) 
   }
 }
 
+// Whether this is the change, or the lack of one, that its birds call for tomorrow.
+pub spec fn Species.is_coming(self, change: Change?, counting: Counting) -> Bool {
+  tomorrow = @today.plus_days(1) else return change is none
+  if @belongs_on_list(@is_listed(), tomorrow.year, counting) == @is_listed() {
+    return change is none
+  }
+
+  change is some(coming)
+    and coming.from == tomorrow
+    and coming.is_listed != @is_listed()
+    and coming.birds == recent_birds(@reports, @birds, tomorrow.year, counting)
+}
+
+// No member is named twice.
 pub spec fn Sitting.is_valid(self) -> Bool { @members.all_distinct(member => member.key) }
 
 // Whether this person is an observer on any report of this report's bird.

@@ -4,9 +4,9 @@ import time { Date }
 import ./committee { Committee }
 import ./listings { Change }
 import ./names { Name }
-import ./reports { Round, Status }
-import ./rules { Counting }
-import ./species { Sitting, Species }
+import ./reports { Report, Round, Status, voters_have_voted_or_owe }
+import ./rules { Counting, Voting }
+import ./species { Sitting, Species, recent_birds }
 
 pub data Standing {
   day: Date,
@@ -46,6 +46,22 @@ pub data SpeciesStanding {
 }
 
 pub fn Standing.of(committee: Committee) -> Standing {
+  claim result.day == committee.today
+  claim result.reports.size == committee.places.size
+  claim every row, at in committee.places.values() {
+    result.reports[row].shows(committee.species[at.species], at.report, committee.sitting)
+  }
+
+  // The table of votes owed has every member who owes one, with just the reports that wait for
+  // them.
+  claim result.votes_owed.map(owed => owed.member)
+    == committee.sitting.members.filter(member => waiting_for(member, result.reports).size > 0)
+  claim every owed in result.votes_owed { owed.reports == waiting_for(owed.member, result.reports) }
+
+  spec rare = committee.species.filter(each => not each.is_common)
+  claim result.species.size == rare.size
+  claim every row, each in rare { result.species[row].shows(each, committee.counting) }
+
   reports = committee.places.map((_, at) => {
     report_standing(committee.species[at.species], at.report, committee.sitting)
   })
@@ -59,6 +75,10 @@ pub fn Standing.of(committee: Committee) -> Standing {
 }
 
 fn report_standing(species: Species, at: Int, sitting: Sitting) -> ReportStanding {
+  proved require species.is_settled(sitting)
+
+  claim result.shows(species, at, sitting)
+
   report = species.reports[at]
   ReportStanding {
     id: report.id,
@@ -72,10 +92,18 @@ fn report_standing(species: Species, at: Int, sitting: Sitting) -> ReportStandin
 }
 
 fn open_round(species: Species, at: Int, sitting: Sitting) -> OpenRound? {
+  proved require species.is_settled(sitting)
+
+  claim (result is not none) == (species.reports[at].status is :voting)
+  claim if result is some(round) {
+    round.shows(species.reports[at], species.voters(at, sitting), sitting.voting)
+  }
+
   report = species.reports[at]
   number = try report.open_round()
   ballots = report.ballots.size
   owed_by = species.panel(at, sitting.members).filter(member => report.is_owed_by(member))
+  proof voters_have_voted_or_owe(report, species.impartial(at, sitting.members), sitting.voting)
   OpenRound {
     number,
     ballots,
@@ -85,6 +113,11 @@ fn open_round(species: Species, at: Int, sitting: Sitting) -> OpenRound? {
 }
 
 fn votes_owed(member: Name, reports: [ReportStanding]) -> VotesOwed? {
+  claim (result is not none) == (waiting_for(member, reports).size > 0)
+  claim if result is some(row) {
+    row.member == member and row.reports == waiting_for(member, reports)
+  }
+
   var owed = List<Name>()
   for report in reports {
     if report.open_round is some(round) and member.is_among(round.owed_by) { owed.push(report.id) }
@@ -94,6 +127,9 @@ fn votes_owed(member: Name, reports: [ReportStanding]) -> VotesOwed? {
 }
 
 fn species_standing(species: Species, counting: Counting) -> SpeciesStanding? {
+  claim (result is none) == species.is_common
+  claim if result is some(row) { row.shows(species, counting) }
+
   if species.is_common { return none }
   SpeciesStanding {
     name: species.name,
@@ -102,4 +138,41 @@ fn species_standing(species: Species, counting: Counting) -> SpeciesStanding? {
     changes: species.listing.changes,
     coming_change: species.coming_change(counting),
   }
+}
+
+spec fn ReportStanding.shows(self, species: Species, at: Int, sitting: Sitting) -> Bool {
+  report = species.reports.get(at) else return false
+  first_of_bird = species.birds.labels.find(species.birds.labels[at]) else return false
+  @id == report.id
+    and @species == species.name
+    and @seen == report.seen
+    and @bird == species.reports[first_of_bird].id
+    and @status == report.status
+    and @past_rounds == report.past_rounds
+    and (@open_round is not none) == (report.status is :voting)
+    and if @open_round is some(round) {
+      round.shows(report, species.voters(at, sitting), sitting.voting)
+    }
+}
+
+spec fn OpenRound.shows(self, report: Report, voters: [Name], voting: Voting) -> Bool {
+  @number == report.past_rounds.size + 1
+    and @ballots == report.ballots.size
+    and @owed_by == voters.filter(voter => not report.ballots.has(voter.key))
+    and @lacks_quorum == (voters.size < voting.quorum)
+}
+
+// The ids of the reports on which this member owes a vote.
+spec fn waiting_for(member: Name, reports: [ReportStanding]) -> [Name] {
+  reports
+    .filter(report => report.open_round is some(round) and member.is_in(round.owed_by))
+    .map(report => report.id)
+}
+
+spec fn SpeciesStanding.shows(self, species: Species, counting: Counting) -> Bool {
+  @name == species.name
+    and @birds == recent_birds(species.reports, species.birds, species.today.year, counting)
+    and @is_listed == species.listing.is_listed_on(species.today)
+    and @changes == species.listing.changes
+    and species.is_coming(@coming_change, counting)
 }

@@ -147,3 +147,27 @@ pub proof fn verdict_is_complete(
   unfold report.follows(earlier, ballots, voters, voting, today)
   if is_verdict { count_by_voters(SpecMap.of(report.ballots), voters) }
 }
+
+// In an open round, each voter either has a ballot or owes one.
+pub proof fn voters_have_voted_or_owe(report: Report, panel: [Name], voting: Voting) {
+  spec voters = report.voters(panel)
+  spec owing = voters.filter(voter => not report.ballots.has(voter.key))
+
+  require report.status is :voting, report.is_settled(voters, voting)
+  require voters.all_distinct(voter => voter.key)
+
+  claim panel.filter(member => report.is_owed_by(member)) == owing
+  claim report.ballots.size + owing.size == voters.size
+
+  count_by_voters(SpecMap.of(report.ballots), voters)
+  only_voters_owe(report, panel)
+}
+
+proof fn only_voters_owe(report: Report, panel: [Name]) {
+  require report.status is :voting
+
+  claim panel.filter(member => report.is_owed_by(member))
+    == report.voters(panel).filter(voter => not report.ballots.has(voter.key))
+
+  if panel.size > 0 { only_voters_owe(report, panel[..panel.size - 1]) }
+}
