@@ -322,6 +322,12 @@ pub fn Species.advance_to(edit self, day: Date, counting: Counting) {
   claim @today == day and @keeps_past_of(old self)
   claim identical(@reports, old @reports) and @birds == old @birds
 
+  // Reports that are rejected, or still being voted on, never get a species off the list.
+  spec is_too_rare = (old self).is_listed()
+    and not old @is_common
+    and good_reports(old @reports) < counting.remove_at
+  claim if is_too_rare { @is_listed() }
+
   // Skipping days gives the same list as looking at each of them would.
   claim if (old self).is_up_to_date(counting) {
     @is_up_to_date(counting) and @follows_counts_after(old @today, counting)
@@ -334,6 +340,7 @@ pub fn Species.advance_to(edit self, day: Date, counting: Counting) {
   while @today.year < day.year {
     invariant old @today <= @today <= day and @keeps_past_of(old self)
     invariant identical(@reports, old @reports) and @birds == old @birds
+    invariant if is_too_rare { @is_listed() }
     invariant not @has_news or @today == day
     invariant if (old self).is_up_to_date(counting) {
       @is_up_to_date(counting) and @follows_counts_after(old @today, counting)
@@ -373,7 +380,7 @@ spec fn is_counted(reports: [Report], at: Int, year: Int, counting: Counting) ->
 
 // Each bird counts once, for the first of its reports that counts.
 pub spec fn recent_birds(reports: [Report], birds: Birds, year: Int, counting: Counting) -> Int {
-  claim 0 <= result <= reports.size
+  claim 0 <= result <= good_reports(reports) <= reports.size
 
   range_list(0, reports.size).count(at => {
     is_counted(reports, at, year, counting) and not any earlier in 0..at {
@@ -608,4 +615,8 @@ pub spec fn Species.keeps_verdicts_of(self, earlier: Species) -> Bool {
   every at, was in earlier.reports {
     was.status is :voting or (@reports.get(at) is some(report) and identical(report, was))
   }
+}
+
+spec fn good_reports(reports: [Report]) -> Int {
+  reports.count(report => report.status is not :voting | :rejected)
 }
