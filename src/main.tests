@@ -1,5 +1,5 @@
 // These tests run the real main on a simulated machine.
-import server/scenarios { CommandResult, run_command }
+import server/scenarios { CommandResult, run_command, start_command }
 import ./fixtures { history_json, rules_json }
 
 const example_rules: [u8] = embed "../example/rules.json"
@@ -71,12 +71,65 @@ test "a report that can't reach a quorum says so" with scenarios {
   })
 }
 
+test "a round that evidence sets aside is shown as that" with scenarios {
+  with_tool(() => {
+    evidence = `{"date":"2020-05-08","type":"evidence","report":"R2"}`
+    ran = run_command("rules -", input: "{history_json}\n{evidence}")
+    expect ran.stdout.contains("R2    set aside  in round 2, waiting for Ann, Cy\n")
+  })
+}
+
+const standing_json = `
+  {
+    "day": "2020-05-07",
+    "reports": [
+      {
+        "id": "R1", "species": "Smew", "seen": "2020-05-01", "bird": "R1", "status": "accepted",
+        "past_rounds": [
+          {"ended": "2020-05-04", "tally": {"accepts": 2, "rejects": 0}, "ending": "accepted"}
+        ]
+      },
+      {
+        "id": "R2", "species": "Smew", "seen": "2020-05-05", "bird": "R2", "status": "voting",
+        "past_rounds": [],
+        "open_round": {"number": 1, "ballots": 1, "owed_by": ["Cy"], "lacks_quorum": false}
+      }
+    ],
+    "votes_owed": [{"member": "Cy", "reports": ["R2"]}],
+    "species": [
+      {"name": "Smew", "birds": 1, "is_listed": true, "changes": []},
+      {"name": "Hoopoe", "birds": 0, "is_listed": true, "changes": []}
+    ]
+  }
+  `
+
 test "the standing can be printed as JSON" with scenarios {
   with_tool(() => {
-    standing = json.parse(run_command("rules history --json").stdout)
-    expect standing.at("day").text() == "2020-05-07"
-    expect standing.at("reports").item(0).at("status").text() == "accepted"
-    expect standing.at("votes_owed").json() == `[{"member":"Cy","reports":["R2"]}]`
+    expect run_command("rules history --json").stdout == "{json.parse(standing_json).json()}\n"
+  })
+}
+
+test "nothing shows which way a ballot in an open round went" with scenarios {
+  with_tool(() => {
+    against = history_json.replace(
+      `"R2","member":"Ann","vote":"accept"`,
+      `"R2","member":"Ann","vote":"reject"`,
+    )
+    expect against != history_json
+    for command in ["rules -", "rules - --json"] {
+      expect run_command(command, input: against) == run_command(command, input: history_json)
+    }
+  })
+}
+
+test "a reader that closes the pipe ends the command quietly" with scenarios {
+  with_tool(() => {
+    tool = start_command("rules -")
+    tool.close_output()
+    tool.type_text(history_json)
+    tool.close_input()
+    expect tool.wait_for_exit(1s) == 141
+    expect tool.stderr() == ""
   })
 }
 
@@ -86,6 +139,8 @@ fn failure(message: Str) -> CommandResult {
 
 test "input that can't be read gives no standing" with scenarios {
   with_tool(() => {
+    expect run_command("rules history --on 2020-02-30")
+      == failure("--on must be a date, such as 2026-01-02 (see --help)")
     expect run_command("rules x") == failure(`"x": no such file or folder`)
     expect run_command("rules -", input: "")
       == failure("the history is empty, so name a day with --on")
