@@ -93,10 +93,6 @@ pub fn Committee.advance_to(edit self, day: Date) fails Refusal {
   if day < @today { fail :day_has_passed }
   if day == @today { return }
   for edit each in @species { each.advance_to(day, @counting) }
-  prove every at, each in @species { each.is_settled(@sitting) } by {
-    more_voters_close_nothing(each, @sitting, (old @species)[at], @sitting)
-  }
-
   @today = day
 }
 

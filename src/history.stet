@@ -83,12 +83,9 @@ pub fn replay(rules: Rules, take entries: List<Entry>, last_day: Date) -> Replay
   entries = due_entries(entries, last_day)
   var committee = Committee.new(rules, entries.first()?.date else last_day)
   var refused = List<Refused>()
-  prove entries == due
-  for done, entry in entries {
-    invariant Committee.apply.calls.size == done
+  for entry in entries {
     invariant committee.began_with(rules, entries.first()?.date else last_day)
     invariant committee.today >= (entries.first()?.date else last_day)
-    invariant refused.size == Committee.apply.calls.count(call => call.result is none)
 
     committee.advance_to(entry.date) catch _ { panic("the entries are sorted") }
     committee.apply(entry.event) catch reason { refused.push(Refused { line: entry.line, reason }) }

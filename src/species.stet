@@ -168,7 +168,6 @@ pub fn Species.cast(edit self, at: Int, member: Name, vote: Vote, round: Int?, s
   prove @keeps_reports_of(old self)
   spec between = @reports[at]
   @settle_bird(at, sitting)
-  prove @keeps_reports_of(old self)
   proof {
     earlier = (old @reports)[at]
     ballots = SpecMap.of(earlier.ballots).with_entry(member.key, vote)
@@ -339,7 +338,6 @@ pub fn Species.advance_to(edit self, day: Date, counting: Counting) {
 
   while @today.year < day.year {
     invariant old @today <= @today <= day and @keeps_past_of(old self)
-    invariant identical(@reports, old @reports) and @birds == old @birds
     invariant if is_too_rare { @is_listed() }
     invariant not @has_news or @today == day
     invariant if (old self).is_up_to_date(counting) {

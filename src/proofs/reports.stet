@@ -18,9 +18,6 @@ pub proof fn only_voters_matter(
   claim if report.follows(between, SpecMap.of(between.ballots), voters, voting, today) {
     report.follows(earlier, ballots, voters, voting, today)
   }
-
-  prove votes(:accept, SpecMap.of(between.ballots), voters) == votes(:accept, ballots, voters)
-  prove votes(:reject, SpecMap.of(between.ballots), voters) == votes(:reject, ballots, voters)
 }
 
 // A round with no ballots has no quorum.
@@ -38,11 +35,6 @@ pub proof fn empty_round_stays(
       and report.past_rounds == earlier.past_rounds
       and report.splits == earlier.splits
       and report.ballots.is_empty()
-  }
-
-  if voters.first() is some(voter) { prove not earlier.ballots.has(voter.key) }
-  if report.ballots.entry_list().first() is some(entry) {
-    prove report.ballots.get(entry.key) is not none
   }
 }
 
@@ -116,9 +108,6 @@ proof fn count_by_voters(ballots: Ballots, voters: [Name]) {
     rest = ballots.without(last.key)
     prove every voter in others { rest.get(voter.key) == ballots.get(voter.key) }
     count_by_voters(rest, others)
-    prove others.count(voter => rest.has(voter.key))
-      == others.count(voter => ballots.has(voter.key))
-    prove votes(:accept, rest, others) == votes(:accept, ballots, others)
   }
 }
 
@@ -144,7 +133,6 @@ pub proof fn verdict_is_complete(
     }
   }
 
-  unfold report.follows(earlier, ballots, voters, voting, today)
   if is_verdict { count_by_voters(SpecMap.of(report.ballots), voters) }
 }
 

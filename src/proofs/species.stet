@@ -21,6 +21,8 @@ proof fn untouched_reports_follow(now: Species, earlier: Species, sitting: Sitti
     }
   } by {
     same_panel(now, at, earlier, at, sitting.members)
+
+    // It has the voters that it had, and was settled with them.
     settled_report_can_stay(report, now.voters(at, sitting), sitting.voting, now.today)
   }
 }
