@@ -94,6 +94,7 @@ pub spec fn Birds.has_added_one(self, earlier: Birds) -> Bool {
     and not earlier.labels.has(label)
 }
 
+// Two reports are of one bird just if they were, or each was grouped with one of `reports`.
 pub spec fn Birds.has_merged(self, earlier: Birds, reports: [Int]) -> Bool {
   @labels.size == earlier.labels.size and every a, label_of_a in earlier.labels {
     every b, label_of_b in earlier.labels {

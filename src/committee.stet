@@ -297,6 +297,7 @@ pub proof fn open_ballots_are_clean(committee: Committee) {
   }
 }
 
+// This is for `apply`'s claim about verdicts.
 proof fn events_do_no_harm(now: Committee, event: Event, earlier: Committee, at: Int) {
   require now.took(event, earlier), 0 <= at < earlier.species.size <= now.species.size
 

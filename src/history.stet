@@ -41,6 +41,7 @@ pub fn parse(source: [u8]) -> List<Entry> fails InvalidLine {
 pub data Refused { line: Int, reason: Refusal }
 pub data Replay { committee: Committee, refused: List<Refused> }
 
+// The entries up to the end of `last_day`, in the order that they're taken.
 fn due_entries(take entries: List<Entry>, last_day: Date) -> List<Entry> {
   claim is_permutation(result, entries.filter(entry => entry.date <= last_day))
   claim every at in 1..result.size { result[at - 1].date <= result[at].date }

@@ -168,20 +168,8 @@ pub fn Species.cast(edit self, at: Int, member: Name, vote: Vote, round: Int?, s
   prove @keeps_reports_of(old self)
   spec between = @reports[at]
   @settle_bird(at, sitting)
-  proof {
-    earlier = (old @reports)[at]
-    ballots = SpecMap.of(earlier.ballots).with_entry(member.key, vote)
-    only_voters_matter(
-      @reports[at],
-      between,
-      earlier,
-      ballots,
-      @voters(at, sitting),
-      sitting.voting,
-      @today,
-    )
-  }
-
+  spec ballots = SpecMap.of((old @reports)[at].ballots).with_entry(member.key, vote)
+  proof follows_in_one_step(self, at, between, (old @reports)[at], ballots, sitting)
   proof untouched_reports_follow(self, old self, sitting)
 }
 
@@ -195,20 +183,8 @@ pub fn Species.recuse(edit self, at: Int, member: Name, sitting: Sitting) {
   @reports[at].recuse(member)
   spec between = @reports[at]
   @settle_bird(at, sitting)
-  proof {
-    earlier = (old @reports)[at]
-    ballots = SpecMap.of(earlier.ballots)
-    only_voters_matter(
-      @reports[at],
-      between,
-      earlier,
-      ballots,
-      @voters(at, sitting),
-      sitting.voting,
-      @today,
-    )
-  }
-
+  spec ballots = SpecMap.of((old @reports)[at].ballots)
+  proof follows_in_one_step(self, at, between, (old @reports)[at], ballots, sitting)
   proof untouched_reports_follow(self, old self, sitting)
 }
 
@@ -349,6 +325,8 @@ pub fn Species.advance_to(edit self, day: Date, counting: Counting) {
 
   @today = day
 }
+
+// The rest of this file defines the words that claims use.
 
 // Once a day has begun, nothing changes the list that was in force on it.
 pub spec fn Species.keeps_past_of(self, earlier: Species) -> Bool {
@@ -507,6 +485,7 @@ pub spec fn Species.can_take_ballot(
     and (round is none or round == report.past_rounds.size + 1)
 }
 
+// Each `took_` function says whether this is what an event that counts makes of `earlier`.
 pub spec fn Species.took_report(
   self,
   earlier: Species,
@@ -568,12 +547,13 @@ pub spec fn Species.took_merger(self, earlier: Species, reports: [Int], sitting:
     and @rounds_follow(earlier, sitting, apart_from: none)
 }
 
+// Each open round has only its voters' ballots, and can't be closed yet.
 pub spec fn Species.is_settled(self, sitting: Sitting) -> Bool {
   sitting.is_valid()
     and every at, report in @reports { report.is_settled(@voters(at, sitting), sitting.voting) }
 }
 
-// The rest is what must never happen. It's worded without the rules above, so as not to share a
+// What follows rules out harm. It's worded without `voters` or `follows`, so as not to share a
 // mistake in them.
 
 // Nobody who saw this report's bird has a ballot on it.
@@ -615,6 +595,7 @@ pub spec fn Species.keeps_verdicts_of(self, earlier: Species) -> Bool {
   }
 }
 
+// How many reports were accepted or needed no review, whatever their bird or year.
 spec fn good_reports(reports: [Report]) -> Int {
   reports.count(report => report.status is not :voting | :rejected)
 }

@@ -8,6 +8,28 @@ proof fn same_panel(a: Species, at: Int, b: Species, other: Int, members: [Name]
   }
 }
 
+// Changing a report's ballots and then settling it is one step of the rules of a round.
+proof fn follows_in_one_step(
+  now: Species,
+  at: Int,
+  between: Report,
+  earlier: Report,
+  ballots: Ballots,
+  sitting: Sitting,
+) {
+  spec voters = now.voters(at, sitting)
+
+  require 0 <= at < now.reports.size, between.status is :voting, earlier.status is :voting
+  require between.past_rounds == earlier.past_rounds, between.splits == earlier.splits
+  require every voter in voters { between.ballots.get(voter.key) == ballots.get(voter.key) }
+
+  claim if now.follows(at, between, SpecMap.of(between.ballots), sitting) {
+    now.follows(at, earlier, ballots, sitting)
+  }
+
+  only_voters_matter(now.reports[at], between, earlier, ballots, voters, sitting.voting, now.today)
+}
+
 // An event needn't settle the reports of other birds.
 proof fn untouched_reports_follow(now: Species, earlier: Species, sitting: Sitting) {
   claim every at, report in earlier.reports {
