@@ -8,6 +8,14 @@ pub type Listing { began_listed: Bool, pub readonly changes: List<Change> = [] }
 pub fn Listing.new(is_listed: Bool) -> Listing { Listing { began_listed: is_listed } }
 
 pub fn Listing.is_listed_on(self, day: Date) -> Bool {
+  // It goes by the latest change that's in force, if there is one.
+  claim if every change in @changes { change.from > day } { result == @began_listed }
+  claim every at, change in @changes {
+    if change.from <= day and every later in @changes[at + 1..] { later.from > day } {
+      result == change.is_listed
+    }
+  }
+
   @changes.last_where(change => change.from <= day)?.is_listed else @began_listed
 }
 

@@ -302,6 +302,7 @@ pub spec fn Report.has_restarted(
       @past_rounds.last() is some(round)
         and @past_rounds == earlier.past_rounds + [round]
         and round.ending is :set_aside
+        and round.tally == earlier.tally()
         and round.ended == today
     } else {
       @past_rounds == earlier.past_rounds

@@ -41,10 +41,18 @@ pub type Species {
   }
 
 pub fn Species.new(name: Name, is_common: Bool, today: Date) -> Species {
+  claim result.name == name and result.is_common == is_common and result.today == today
+  claim result.reports.is_empty() and result.listing.changes.is_empty()
+  claim every day: Date { result.listing.is_listed_on(day) != is_common }
+
   Species { name, is_common, today, listing: Listing.new(not is_common) }
 }
 
-pub fn Species.is_listed(self) -> Bool { @listing.is_listed_on(@today) }
+pub fn Species.is_listed(self) -> Bool {
+  claim if @listing.changes.last() is some(latest) { result == latest.is_listed }
+
+  @listing.is_listed_on(@today)
+}
 
 // Returns the report's position, which is how the other methods refer to it.
 pub fn Species.add_report(edit self, id: Name, seen: Date, observers: [Name]) -> Int {
