@@ -15,6 +15,7 @@ None.
    years, and returns when there are too few.
 7. Swapping an apostrophe or a hyphen for another of its kind, in any name, changes nothing in the
    answer but the spelling shown. README.md lists the marks of each kind.
+8. An entry that's refused changes nothing.
 
 ## Other rules
 - What Unicode holds to be the same text as a listed mark matches it too: U+1FEF and U+1FFD are
@@ -38,4 +39,6 @@ None.
 - An accepted report doesn't count toward its species while evidence has it reopened.
 - A species that the rules don't name needs review. A misspelled one is therefore never waved
   through, but is counted by itself.
-- Ballots on an open round are shown as a number, without which way they went.
+- Ballots on an open round are shown as a number, without which way they went. Once evidence has set
+  the round aside, the JSON has its tally, though the text doesn't.
+- An entry with several faults is refused for just one of them.
