@@ -152,7 +152,7 @@ test "input that can't be read gives no standing" with scenarios {
   })
 }
 
-// The tests below are about names with apostrophes and hyphens. These rules have the plain marks.
+// The tests below are about how names are typed. These rules have the plain apostrophe and hyphen.
 const marked_rules = `
   {
     "members": ["Ann", "Bo", "O'Neil"],
@@ -322,5 +322,17 @@ test "rules that spell one name with two marks name it twice" with scenarios {
       scenarios.write_file("rules", marked_rules.replace("Cetti's Warbler", twin))
       expect run_command("rules history") == failure("rules: a species is named twice")
     }
+  })
+}
+
+test "a Turkish i in another case doesn't let a member vote on their own sighting" with scenarios {
+  (member, observer) = each(("Yılmaz", "YILMAZ"), ("İpek", "ipek"), ("Ali", "ALİ"))
+  with_tool(() => {
+    scenarios.write_file("rules", marked_rules.replace("O'Neil", member))
+    entries = sighted("R1", "Ross's Gull", observer) + accepted("R1", "{member} Ann Bo")
+    ran = run_command("rules -", input: entries)
+    expect ran.stderr == "bird-rounds: line 2 doesn't count: nobody votes on their own sighting\n"
+    expect ran.exit_code == 1
+    expect ran.stdout.contains("R1    2-0     accepted\n")
   })
 }
