@@ -14,9 +14,9 @@ import ./typing { Typist }
 
 const people = 6
 
-fn person(number: Int) -> Text { "Jo-Ann O'P{number}" }
-fn species_name(number: Int) -> Text { "Ross's Red-S{number}" }
-fn report_id(number: Int) -> Text { "R'20-{number}" }
+fn person(number: Int) -> Text { "Zoé-Işık O'P{number}" }
+fn species_name(number: Int) -> Text { "Ross's Red-Tit{number}" }
+fn report_id(number: Int) -> Text { "İST'20-{number}" }
 
 fn random_model(edit rng: Rng) -> Model {
   var percents = List<(Int, Int)>()

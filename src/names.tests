@@ -1,3 +1,4 @@
+import unicode
 import ./fixtures { name, name_list }
 import ./typing { Typist, apostrophes, hyphens }
 
@@ -9,6 +10,26 @@ test "case, spacing and how an accent was typed don't make another name" {
 test "nor does an invisible character" { expect name("Ann\u{200b}").matches(name("Ann")) }
 
 test "other letters do" { expect not name("Ann").is_among(name_list("Anne An Ánn")) }
+
+// Unicode's first two planes hold every letter that has a case.
+test "every letter matches itself in the other case" {
+  for code in 0..0x20000 {
+    char = Char.of(u32(code)) else continue
+    cases = [unicode.upper_char(char), unicode.lower_char(char)]
+    if cases == [char, char] { continue }
+    for other in [unicode.upper("{char}"), unicode.lower("{char}"), "{cases[0]}", "{cases[1]}"] {
+      expect name("a{other}b").key == name("a{char}b").key
+    }
+  }
+}
+
+test "an accent on any kind of i matches that accent on a plain one" {
+  expect name("{each("i", "I", "ı", "İ")}\u{302}").matches(name("î"))
+}
+
+test "any accent but the dot of an i makes another name" {
+  expect are_distinct(name_list("Liza Líza Lîza Lïza Lịza Liża Lizȧ"))
+}
 
 // No two of these are one name, though they differ only in their marks and the spaces beside them.
 const near_names: List<Text> = [

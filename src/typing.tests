@@ -20,6 +20,8 @@ pub fn Typist.mention(edit self, plain: Str) -> Name {
       '\'' => apostrophes.char_list()
       '-' => hyphens.char_list()
       ' ' => " \t\u{a0}".char_list()
+      // Turkish pairs i with İ and ı with I, where other languages pair i with I.
+      'i' | 'I' | 'ı' | 'İ' => "iIıİ".char_list()
       else => [char, unicode.lower_char(char), unicode.upper_char(char)]
     }
 
