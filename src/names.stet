@@ -34,7 +34,21 @@ pub fn Name.of(typed: Str) -> Name? {
   if spelling.is_empty() { return none }
 
   // The marks come last, since `name_key` can bring one in, as it does for U+0149.
-  Name { key: with_plain_marks(unicode.name_key(spelling)), spelling }
+  Name { key: with_plain_marks(with_plain_i(unicode.name_key(spelling))), spelling }
+}
+
+// I is the capital of both i and the Turkish ı, and İ is the Turkish capital of i. So all four are
+// one letter here, though `name_key` keeps ı apart, and turns İ into an i with a second dot.
+fn with_plain_i(key: Str) -> Text {
+  var plain = ""
+  for char in unicode.nfd(key).chars {
+    is_second_dot = char == '\u{307}' and plain.ends_with("i")
+    if not is_second_dot {
+      plain.push_char(if char == 'ı' { 'i' } else { char })
+    }
+  }
+
+  plain
 }
 
 // Phones and pasted text put look-alikes in place of apostrophes and hyphens.
