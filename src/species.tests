@@ -34,6 +34,20 @@ test "a species leaves the list on the day after enough birds are accepted" {
   expect smew.listing.changes == [Change { from: date("2020-05-02"), is_listed: false, birds: 2 }]
 }
 
+test "it stays on if one of those birds is too old by the day after" {
+  (day, leaves) = each(("2021-12-30", true), ("2021-12-31", false))
+  var smew = new_smew()
+  smew.go_to(day)
+  for seen in ["2019-06-01", "2021-06-01"] {
+    at = smew.report(seen)
+    smew.accept(at)
+  }
+
+  expect smew.bird_count(2021, sample_rules().counting) == 2
+  smew.go_to("2022-01-01")
+  expect smew.is_listed() == not leaves
+}
+
 test "it returns when its last bird is too old, however long nothing is heard of it" {
   var smew = smew_with_two_birds()
   smew.go_to(each("2023-01-01", "9999-12-31"))
