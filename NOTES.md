@@ -1,7 +1,24 @@
 # Notes
 
 ## Open questions
-None.
+SPEC.md leaves these open. Each says what the program does until the owner decides.
+
+- **Should a late ruling undo a species' removal?** It doesn't. With the example's rules, two
+  reports are accepted, and ruled one bird the next day. The species has left the list by then, and
+  stays off with one bird, since that isn't below `restore_below`. The alternative is to put it back
+  when a ruling or evidence takes away the count that it left with.
+- **Should a ballot have to name its round?** It needn't. If the ballot that closes a split round is
+  entered twice, the copy counts as that member's vote in the next round, with no warning. Requiring
+  `round` after the first would stop that, but would refuse histories that are read today.
+- **Should a near miss of a member's name get a warning?** It gets none. McKay can vote on a
+  sighting by Mc Kay, Νίκος on one by ΝΙΚΟΣ, and O'Neil on one by ONeil.
+- **Should the JSON hide the tally of a round that evidence set aside?** It shows it, though the
+  text doesn't. If only one member had voted, that tells the rest how, just before they vote again.
+- **Should a refused entry set the standing's day?** It does, without `--on`. So a ballot that's
+  misdated 2062 and refused still gives the review list of 2062. The alternative is the day of the
+  latest entry that counts.
+- **Is a count that's reached on 31 December enough to leave the list?** Not if it needs a bird that's
+  too old on 1 January. A day earlier, the species would have left, and might have stayed off.
 
 ## Rules that must always hold
 1. Nobody's vote counts on their own sighting, or on a report that they've stood aside from,
