@@ -152,6 +152,30 @@ test "input that can't be read gives no standing" with scenarios {
   })
 }
 
+// These write lines of a history.
+fn entry(kind: Str, fields: Str, on: Str = "2026-05-01") -> Text {
+  "\{\"date\":\"{on}\",\"type\":\"{kind}\",{fields}}\n"
+}
+
+fn sighted(
+  id: Str,
+  species: Str,
+  observer: Str = "Ed",
+  seen: Str = "2026-05-01",
+  on: Str = "2026-05-01",
+) -> Text {
+  report = "\"report\":\"{id}\",\"species\":\"{species}\""
+  entry("sighting", "{report},\"seen\":\"{seen}\",\"observers\":[\"{observer}\"]", on)
+}
+
+fn accepted(id: Str, members: Str = "O'Neil Ann Bo", on: Str = "2026-05-01") -> Text {
+  ballots = members.words().map(member => {
+    entry("ballot", "\"report\":\"{id}\",\"member\":\"{member}\",\"vote\":\"accept\"", on)
+  })
+
+  ballots.join("")
+}
+
 // The tests below are about how names are typed. These rules have the plain apostrophe and hyphen.
 const marked_rules = `
   {
@@ -162,23 +186,6 @@ const marked_rules = `
     "counting": {"years": 5, "remove_at": 2, "restore_below": 1}
   }
   `
-
-fn entry(kind: Str, fields: Str) -> Text {
-  "\{\"date\":\"2026-05-01\",\"type\":\"{kind}\",{fields}}\n"
-}
-
-fn sighted(id: Str, species: Str, observer: Str = "Ed") -> Text {
-  report = "\"report\":\"{id}\",\"species\":\"{species}\""
-  entry("sighting", "{report},\"seen\":\"2026-05-01\",\"observers\":[\"{observer}\"]")
-}
-
-fn accepted(id: Str, members: Str = "O'Neil Ann Bo") -> Text {
-  ballots = members.words().map(member => {
-    entry("ballot", "\"report\":\"{id}\",\"member\":\"{member}\",\"vote\":\"accept\"")
-  })
-
-  ballots.join("")
-}
 
 // Runs the command on these entries. `expected` is all that it prints but its first and last lines.
 fn expect_summary(entries: Str, expected: Str, refusal: Str? = none) {
@@ -334,5 +341,106 @@ test "a Turkish i in another case doesn't let a member vote on their own sightin
     expect ran.stderr == "bird-rounds: line 2 doesn't count: nobody votes on their own sighting\n"
     expect ran.exit_code == 1
     expect ran.stdout.contains("R1    2-0     accepted\n")
+  })
+}
+
+// The tests below use the example's rules, by which two birds take a species off the list.
+fn with_example_rules(scene: fn()) {
+  scenarios.run(main, autostart: false, files: [("rules", example_rules)], scene)
+}
+
+fn change_rules(from: Str, to: Str) {
+  expect example_rules.contains(from)
+  scenarios.write_file("rules", example_rules.replace(from, to))
+}
+
+// Returns the cells of the row that begins with `first`, in the table that has this title.
+fn row(output: Str, title: Str, first: Str) -> List<Text>? {
+  section = try output.split_text("\n\n").first_where(text => text.starts_with("{title}:\n"))
+  line = try section.lines().first_where(text => text.starts_with("{first}  "))
+  line.split_text("  ").filter(cell => not cell.is_blank()).map(cell => "{cell.trim()}")
+}
+
+fn standing_on(day: Str, entries: Str, options: Str = "") -> Text {
+  ran = run_command("rules - --on {day} {options}", input: entries)
+  expect ran.exit_code == 0 and ran.stderr == ""
+  ran.stdout
+}
+
+fn expect_hoopoe(output: Str, title: Str, birds: Int, changes: Str) {
+  expect row(output, title, "Hoopoe") == ["Hoopoe", "{birds}", "{changes}"]
+}
+
+fn status(output: Str, id: Str) -> Text? { (try row(output, "Reports", id)).last() }
+
+fn two_hoopoes(first_seen: Str = "2026-05-01") -> Text {
+  sighted("R1", "Hoopoe", seen: first_seen)
+    + sighted("R2", "Hoopoe")
+    + accepted("R1", "Ann Bo Cy Di", "2026-05-10")
+    + accepted("R2", "Ann Bo Cy Di", "2026-05-10")
+}
+
+fn one_bird(on: Str) -> Text { entry("same_bird", `"reports":["R1","R2"]`, on) }
+fn evidence_for(id: Str, on: Str) -> Text { entry("evidence", "\"report\":\"{id}\"", on) }
+
+test "a late ruling that two reports are one bird undoes a removal" with scenarios {
+  restore_below = each(1, 0)
+  entries = two_hoopoes()
+    + one_bird("2026-05-11")
+    + sighted("R3", "Hoopoe", seen: "2026-06-01", on: "2026-06-01")
+  with_example_rules(() => {
+    change_rules(`"restore_below": 1`, "\"restore_below\": {restore_below}")
+    may = standing_on("2026-05-11", entries)
+    expect_hoopoe(may, "No longer reviewed", 1, "left 2026-05-11, returns 2026-05-12")
+    june = standing_on("2026-06-01", entries)
+    expect_hoopoe(june, "On the review list", 1, "left 2026-05-11, returned 2026-05-12")
+    expect status(june, "R3") == "in round 1, waiting for Ann, Bo, Cy, Di"
+  })
+}
+
+test "a day off the list stays so when the removal is undone" with scenarios {
+  entries = two_hoopoes()
+    + one_bird("2026-05-11")
+    + sighted("R3", "Hoopoe", seen: "2026-05-11", on: "2026-06-01")
+  with_example_rules(() => {
+    june = standing_on("2026-06-01", entries)
+    expect status(june, "R3") == "unreviewed"
+    changes = "left 2026-05-11, returned 2026-05-12, leaves 2026-06-02"
+    expect_hoopoe(june, "On the review list", 2, changes)
+  })
+}
+
+test "an unreviewed bird upholds a removal, unless the rules say not" with scenarios {
+  entries = two_hoopoes()
+    + sighted("R3", "Hoopoe", seen: "2026-05-20", on: "2026-05-20")
+    + one_bird("2026-06-01")
+  with_example_rules(() => {
+    counted = standing_on("2026-06-02", entries)
+    expect status(counted, "R3") == "unreviewed"
+    expect_hoopoe(counted, "No longer reviewed", 2, "left 2026-05-11")
+    change_rules(`"years": 5`, `"years": 5, "counts_unreviewed": false`)
+    uncounted = standing_on("2026-06-02", entries)
+    expect_hoopoe(uncounted, "On the review list", 1, "left 2026-05-11, returned 2026-06-02")
+  })
+}
+
+test "evidence undoes a removal until the report is accepted again" with scenarios {
+  entries =
+    two_hoopoes() + evidence_for("R2", "2026-06-01") + accepted("R2", "Ann Bo Cy Di", "2026-06-10")
+  with_example_rules(() => {
+    changes = "left 2026-05-11, returned 2026-06-02, left 2026-06-11"
+    expect_hoopoe(standing_on("2026-06-11", entries), "No longer reviewed", 2, changes)
+  })
+}
+
+test "a bird that grows old upholds a removal, until evidence reopens it" with scenarios {
+  entries = two_hoopoes(first_seen: "2022-05-01")
+  reopened = entries + evidence_for("R1", "2028-03-01")
+  with_example_rules(() => {
+    expect_hoopoe(standing_on("2028-03-02", entries), "No longer reviewed", 1, "left 2026-05-11")
+    changes = "left 2026-05-11, returned 2028-03-02"
+    expect_hoopoe(standing_on("2028-03-02", reopened), "On the review list", 1, changes)
+    expect standing_on("2028-03-02", reopened, "--json")
+      .contains(`{"from":"2028-03-02","is_listed":true,"birds":1}`)
   })
 }
