@@ -84,6 +84,12 @@ pub fn Committee.advance_to(edit self, day: Date) fails Refusal {
   claim every at, each in @species { each.keeps_past_of((old @species)[at]) }
   claim every each in @species { each.follows_counts_after(old @today, @counting) }
 
+  // No day begins with a species off the list on the strength of one bird counted twice, or of an
+  // acceptance that no longer stands.
+  claim if day > old @today {
+    every each in @species { each.has_birds_if_unlisted(@counting) }
+  }
+
   // Time alone does nothing to a report.
   claim @sitting == old @sitting and identical(@places, old @places)
   claim every at, earlier in old @species {

@@ -40,10 +40,14 @@ pub fn Model.is_listed(self, species: Int, day: Date) -> Bool {
 }
 
 pub fn Model.birds(self, species: Int, day: Date) -> Size {
+  @birds_since(species, day.year - @years + 1)
+}
+
+fn Model.birds_since(self, species: Int, first_year: Int) -> Size {
   var birds = List<Set<Int>>()
   for report in @reports {
     counts = report.status == :accepted or (report.status == :unreviewed and @counts_unreviewed)
-    if counts and report.species == species and report.seen.year + @years > day.year {
+    if counts and report.species == species and report.seen.year >= first_year {
       birds.push_unique(report.same_as)
     }
   }
@@ -58,7 +62,13 @@ fn Model.tomorrow(self) -> Date {
 pub fn Model.change_tomorrow(self, species: Int) -> Change? {
   was_listed = @is_listed(species, @today)
   birds = @birds(species, @tomorrow())
-  moves = if was_listed { birds >= @remove_at } else { birds < @restore_below }
+  moves = if was_listed {
+    birds >= @remove_at
+  } else {
+    left = @changes.get(species)?.last() else panic("it began on the list")
+    birds < @restore_below or @birds_since(species, left.from.year - @years + 1) < @remove_at
+  }
+
   if moves {
     Change { from: @tomorrow(), is_listed: not was_listed, birds }
   } else {

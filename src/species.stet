@@ -603,6 +603,21 @@ pub spec fn Species.keeps_verdicts_of(self, earlier: Species) -> Bool {
   }
 }
 
+// A rare species that's off the list has enough different birds, of any year, whose reports stand.
+pub spec fn Species.has_birds_if_unlisted(self, counting: Counting) -> Bool {
+  @is_common or @is_listed() or SpecSet.of(@standing_labels(counting)).size() >= counting.remove_at
+}
+
+// The bird of each report that's accepted, or needed no review and counts without one.
+spec fn Species.standing_labels(self, counting: Counting) -> [Int] {
+  range_list(0, @reports.size)
+    .filter(at => {
+      @reports[at].status is :accepted
+        or (@reports[at].status is :unreviewed and counting.counts_unreviewed)
+    })
+    .map(at => @birds.labels[at])
+}
+
 // How many reports were accepted or needed no review, whatever their bird or year.
 spec fn good_reports(reports: [Report]) -> Int {
   reports.count(report => report.status is not :voting | :rejected)
