@@ -3,10 +3,6 @@
 ## Open questions
 SPEC.md leaves these open. Each says what the program does until the owner decides.
 
-- **Should a late ruling undo a species' removal?** It doesn't. With the example's rules, two
-  reports are accepted, and ruled one bird the next day. The species has left the list by then, and
-  stays off with one bird, since that isn't below `restore_below`. The alternative is to put it back
-  when a ruling or evidence takes away the count that it left with.
 - **Should a ballot have to name its round?** It needn't. If the ballot that closes a split round is
   entered twice, the copy counts as that member's vote in the next round, with no warning. Requiring
   `round` after the first would stop that, but would refuse histories that are read today.
@@ -29,7 +25,8 @@ SPEC.md leaves these open. Each says what the program does until the owner decid
 4. No round closes while somebody still owes a vote, or with fewer votes than the quorum.
 5. A split vote goes around again, with fresh ballots, until the rounds run out.
 6. A species leaves the review list only when enough distinct birds have been accepted in recent
-   years, and returns when there are too few.
+   years, and returns when there are too few. No day begins with it off the list on the strength of
+   one bird counted twice, or of an acceptance that no longer stands.
 7. Swapping an apostrophe or a hyphen for another of its kind, in any name, changes nothing in the
    answer but the spelling shown. README.md lists the marks of each kind.
 8. An entry that's refused changes nothing.
@@ -53,7 +50,9 @@ SPEC.md leaves these open. Each says what the program does until the owner decid
 - From that ruling on, the bird's observers vote on none of its reports. Closed rounds stand.
 - Reports of one bird are each judged by themselves, and have to be of one species.
 - Reports that needed no review count toward their species, unless the rules say not.
-- An accepted report doesn't count toward its species while evidence has it reopened.
+- An accepted report doesn't count toward its species while evidence has it reopened, nor uphold
+  its removal.
+- A return that undoes a removal is shown like any other, with the count of recent birds.
 - A species that the rules don't name needs review. A misspelled one is therefore never waved
   through, but is counted by itself.
 - Ballots on an open round are shown as a number, without which way they went. Once evidence has set

@@ -19,6 +19,14 @@ pub fn Listing.is_listed_on(self, day: Date) -> Bool {
   @changes.last_where(change => change.from <= day)?.is_listed else @began_listed
 }
 
+// The day that it last left the list, if it's still off on this one.
+pub fn Listing.off_since(self, day: Date) -> Date? {
+  claim if result is some(left) { left <= day and not @is_listed_on(day) }
+
+  latest = try @changes.last_where(change => change.from <= day)
+  if latest.is_listed { none } else { latest.from }
+}
+
 // Puts a decision in force. One that changes nothing isn't kept.
 pub fn Listing.decide(edit self, change: Change) {
   claim @is_listed_on(change.from) == change.is_listed
@@ -30,7 +38,10 @@ pub fn Listing.decide(edit self, change: Change) {
     }
 
   claim every day: Date {
-    if day < change.from { @is_listed_on(day) == (old self).is_listed_on(day) }
+    if day < change.from {
+      @is_listed_on(day) == (old self).is_listed_on(day)
+        and @off_since(day) == (old self).off_since(day)
+    }
   }
 
   if @is_listed_on(change.from) != change.is_listed { @changes.push(change) }

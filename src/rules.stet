@@ -69,7 +69,7 @@ pub spec fn Voting.verdict(self, splits: Int, tally: Tally) -> Outcome? {
 pub data Counting {
   years: Positive,                 // how many calendar years are recent, including the current one
   remove_at: Positive,             // a species leaves the list with this many birds
-  restore_below: Size,             // and returns with fewer than this, so never if it's 0
+  restore_below: Size,             // and returns with fewer than this, which may be 0
   counts_unreviewed: Bool = true,  // whether a report that needed no review counts
 } where restore_below <= remove_at, "restore_below can't be more than remove_at"
 

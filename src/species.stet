@@ -26,6 +26,10 @@ pub type Species {
 }
   claim @birds.labels.size == @reports.size
   claim every change in @listing.changes { change.from <= @today }
+  // A rare species is only ever off the list because it left.
+  claim @is_common or every day: Date {
+    @listing.is_listed_on(day) == (@listing.off_since(day) is none)
+  }
   // A report is judged under the review list in force on the day of the sighting.
   claim every report in @reports {
     report.seen <= @today
@@ -243,8 +247,8 @@ pub fn Species.separate(edit self, at: Int) {
   }
 }
 
-fn counts_in(report: Report, year: Int, counting: Counting) -> Bool {
-  counting.is_recent(report.seen.year, year) and match report.status {
+fn counts_as_accepted(report: Report, counting: Counting) -> Bool {
+  match report.status {
     :accepted => true
     :unreviewed => counting.counts_unreviewed
     :voting | :rejected => false
@@ -258,19 +262,50 @@ pub fn Species.bird_count(self, year: Int, counting: Counting) -> Size {
   // However many people report one bird, it doesn't count twice.
   claim if every label in @birds.labels { label == @birds.labels[0] } { result <= 1 }
 
-  @birds.count(@reports.map(report => counts_in(report, year, counting)))
+  @birds.count(@reports.map(report => {
+    counting.is_recent(report.seen.year, year) and counts_as_accepted(report, counting)
+  }))
+}
+
+// Whether it's off the list without the birds that a removal takes. They're counted over every year
+// from the first that counted on the day that it left, so age alone never undoes one.
+fn Species.is_removal_undone(self, counting: Counting) -> Bool {
+  claim result
+    == (@listing.off_since(@today) is some(left) and not @upholds_removal(left, counting))
+
+  left = @listing.off_since(@today) else return false
+  upholding = @reports.map(report => {
+    left.year - report.seen.year < counting.years and counts_as_accepted(report, counting)
+  })
+
+  @birds.count(upholding) < counting.remove_at
 }
 
 // Says where the species belongs on a later day, going by the birds that are accepted so far.
 fn Species.decision_for(self, day: Date, counting: Counting) -> Change {
+  proved require day >= @today
+
+  claim result.from == day and result.birds == recent_birds(@reports, @birds, day.year, counting)
+  claim if @is_up_to_date(counting) {
+    result.is_listed == @belongs_on_list(@today, day.year, counting)
+  }
+
   birds = @bird_count(day.year, counting)
-  is_listed = not @is_common and counting.needs_review(@is_listed(), birds)
+
+  proof if @listing.off_since(@today) is some(left) {
+    recent_birds_uphold(self, left, day.year, counting)
+  }
+
+  // Only news can undo a removal, and enough recent birds uphold any, so it's seldom counted.
+  needs_review = counting.needs_review(@is_listed(), birds)
+    or (@has_news and birds < counting.remove_at and @is_removal_undone(counting))
+  is_listed = not @is_common and needs_review
   Change { from: day, is_listed, birds }
 }
 
 // The change that tomorrow will bring, if nothing more happens today.
 pub fn Species.coming_change(self, counting: Counting) -> Change? {
-  claim @is_coming(result, counting)
+  claim if @is_up_to_date(counting) { @is_coming(result, counting) }
 
   decision = @decision_for(try @today.plus_days(1), counting)
   if decision.is_listed == @is_listed() { none } else { decision }
@@ -282,16 +317,22 @@ fn Species.begin_day(edit self, day: Date, counting: Counting) {
   claim @today == day and @keeps_past_of(old self)
   claim identical(@reports, old @reports) and @birds == old @birds and not @has_news
   claim every skipped: Date {
-    if old @today <= skipped < day { @listing.is_listed_on(skipped) == (old self).is_listed() }
+    if old @today <= skipped < day {
+      @listing.is_listed_on(skipped) == (old self).is_listed()
+        and @listing.off_since(skipped) == (old @listing).off_since(old @today)
+    }
   }
 
-  claim @listing.is_listed_on(day)
-    == (not @is_common
-      and counting.needs_review(
-        (old @listing).is_listed_on(old @today),
-        recent_birds(@reports, @birds, day.year, counting),
-      ))
+  claim if (old self).is_up_to_date(counting) {
+    @listing.is_listed_on(day) == (old self).belongs_on_list(old @today, day.year, counting)
+      and @is_up_to_date(counting)
+  }
 
+  claim @is_common
+    or @listing.is_listed_on(day)
+    or @listing.off_since(day) == ((old @listing).off_since(old @today) else day)
+
+  proof recent_birds_uphold(self, @listing.off_since(@today) else day, day.year, counting)
   @listing.decide(@decision_for(day, counting))
   @today = day
   @has_news = false
@@ -310,6 +351,13 @@ pub fn Species.advance_to(edit self, day: Date, counting: Counting) {
     and not old @is_common
     and good_reports(old @reports) < counting.remove_at
   claim if is_too_rare { @is_listed() }
+
+  // Nor does one bird that's reported twice, or an acceptance that no longer stands, keep it off.
+  claim if day > old @today and (old self).is_up_to_date(counting) {
+    @has_birds_if_unlisted(counting)
+  } by {
+    removal_has_its_birds(self, counting)
+  }
 
   // Skipping days gives the same list as looking at each of them would.
   claim if (old self).is_up_to_date(counting) {
@@ -341,6 +389,7 @@ pub spec fn Species.keeps_past_of(self, earlier: Species) -> Bool {
   every day: Date {
     if day <= earlier.today {
       @listing.is_listed_on(day) == earlier.listing.is_listed_on(day)
+        and @listing.off_since(day) == earlier.listing.off_since(day)
     }
   }
 }
@@ -354,35 +403,59 @@ pub spec fn Species.keeps_reports_of(self, earlier: Species) -> Bool {
     and every at, report in earlier.reports { @reports[at].keeps_past_of(report) }
 }
 
-// Whether there's a report here that's accepted, and was seen in the recent years up to this one.
-spec fn is_counted(reports: [Report], at: Int, year: Int, counting: Counting) -> Bool {
+// The calendar years from `first` to `last`, or with no end.
+spec data Years { first: Int, last: Int? }
+
+// Whether there's a report here that's accepted, and was seen in these years.
+spec fn is_counted(reports: [Report], at: Int, years: Years, counting: Counting) -> Bool {
   reports.get(at) is some(report)
-    and year - counting.years < report.seen.year <= year
+    and years.first <= report.seen.year <= (years.last else report.seen.year)
     and (report.status is :accepted
       or (report.status is :unreviewed and counting.counts_unreviewed))
 }
 
 // Each bird counts once, for the first of its reports that counts.
-pub spec fn recent_birds(reports: [Report], birds: Birds, year: Int, counting: Counting) -> Int {
+spec fn birds_in(reports: [Report], birds: Birds, years: Years, counting: Counting) -> Int {
   claim 0 <= result <= good_reports(reports) <= reports.size
 
-  range_list(0, reports.size).count(at => {
-    is_counted(reports, at, year, counting) and not any earlier in 0..at {
-      is_counted(reports, earlier, year, counting)
-        and birds.labels.get(earlier) == birds.labels.get(at)
-    }
-  })
+  range_list(0, reports.size).count(at => stands_for_bird(reports, birds, at, years, counting))
 }
 
-// Whether its birds put it on the list for a day of this year, given where it was the day before.
-pub spec fn Species.belongs_on_list(self, was_listed: Bool, year: Int, counting: Counting) -> Bool {
-  enough = if was_listed { Int(counting.remove_at) } else { Int(counting.restore_below) }
-  not @is_common and recent_birds(@reports, @birds, year, counting) < enough
+spec fn stands_for_bird(
+  reports: [Report],
+  birds: Birds,
+  at: Int,
+  years: Years,
+  counting: Counting,
+) -> Bool {
+  is_counted(reports, at, years, counting) and not any earlier in 0..at {
+    is_counted(reports, earlier, years, counting)
+      and birds.labels.get(earlier) == birds.labels.get(at)
+  }
+}
+
+pub spec fn recent_birds(reports: [Report], birds: Birds, year: Int, counting: Counting) -> Int {
+  birds_in(reports, birds, Years { first: year - counting.years + 1, last: year }, counting)
+}
+
+// Whether it has `remove_at` birds over every year from the first that counted on the day `left`.
+pub spec fn Species.upholds_removal(self, left: Date, counting: Counting) -> Bool {
+  years = Years { first: left.year - counting.years + 1, last: none }
+  birds_in(@reports, @birds, years, counting) >= counting.remove_at
+}
+
+// Whether its birds put it on the list for a day of this year, given where it was on `eve`.
+pub spec fn Species.belongs_on_list(self, eve: Date, year: Int, counting: Counting) -> Bool {
+  recent = recent_birds(@reports, @birds, year, counting)
+  not @is_common and match @listing.off_since(eve) {
+    none => recent < counting.remove_at
+    some(left) => recent < counting.restore_below or not @upholds_removal(left, counting)
+  }
 }
 
 // Unless there's news, another look at the list this year would leave it as it is.
 pub spec fn Species.is_up_to_date(self, counting: Counting) -> Bool {
-  @has_news or @is_listed() == @belongs_on_list(@is_listed(), @today.year, counting)
+  @has_news or @is_listed() == @belongs_on_list(@today, @today.year, counting)
 }
 
 // On each day after `start`, up to today, its place follows from its birds and the day before.
@@ -390,8 +463,10 @@ pub spec fn Species.follows_counts_after(self, start: Date, counting: Counting) 
   every eve: Date {
     every day: Date {
       if start <= eve and day <= @today and epoch_day(day) == epoch_day(eve) + 1 {
-        @listing.is_listed_on(day)
-          == @belongs_on_list(@listing.is_listed_on(eve), day.year, counting)
+        @listing.is_listed_on(day) == @belongs_on_list(eve, day.year, counting)
+          and if not @is_common and not @listing.is_listed_on(day) {
+            @listing.off_since(day) == (@listing.off_since(eve) else day)
+          }
       }
     }
   }
@@ -400,9 +475,7 @@ pub spec fn Species.follows_counts_after(self, start: Date, counting: Counting) 
 // Whether this is the change, or the lack of one, that its birds call for tomorrow.
 pub spec fn Species.is_coming(self, change: Change?, counting: Counting) -> Bool {
   tomorrow = @today.plus_days(1) else return change is none
-  if @belongs_on_list(@is_listed(), tomorrow.year, counting) == @is_listed() {
-    return change is none
-  }
+  if @belongs_on_list(@today, tomorrow.year, counting) == @is_listed() { return change is none }
 
   change is some(coming)
     and coming.from == tomorrow

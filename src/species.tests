@@ -83,6 +83,23 @@ test "a late report that needs no review can take a species off the list again" 
   expect not smew.is_listed()
 }
 
+test "a removal goes by the years that counted when the species last left" {
+  var smew = smew_with_two_birds()
+  smew.go_to("2023-12-31")
+  for seen in ["2023-06-01", "2023-07-01"] {
+    at = smew.report(seen)
+    smew.accept(at)
+  }
+
+  // It leaves again as 2024 begins, when 2022 is the first year that counts.
+  smew.go_to("2024-06-01")
+  (seen, returns) = each(("2021-12-31", true), ("2022-01-01", false))
+  _ = smew.report(seen)
+  smew.merge([2, 3], sitting())
+  smew.go_to("2024-06-02")
+  expect smew.is_listed() == returns
+}
+
 test "a common species never comes onto the list" {
   var robin = Species.new(name("Robin"), true, date("2020-05-01"))
   robin.go_to("2030-01-01")

@@ -127,6 +127,8 @@ fn votes_owed(member: Name, reports: [ReportStanding]) -> VotesOwed? {
 }
 
 fn species_standing(species: Species, counting: Counting) -> SpeciesStanding? {
+  proved require species.is_up_to_date(counting)
+
   claim (result is none) == species.is_common
   claim if result is some(row) { row.shows(species, counting) }
 
