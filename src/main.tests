@@ -444,3 +444,47 @@ test "a bird that grows old upholds a removal, until evidence reopens it" with s
       .contains(`{"from":"2028-03-02","is_listed":true,"birds":1}`)
   })
 }
+
+// A ballot on R1. `more` is any other fields.
+fn ballot_by(member: Str, vote: Str, on: Str = "2026-05-10", more: Str = "") -> Text {
+  entry("ballot", "\"report\":\"R1\",\"member\":\"{member}\",\"vote\":\"{vote}\"{more}", on)
+}
+
+fn split_round() -> Text {
+  sighted("R1", "Hoopoe")
+    + accepted("R1", "Ann Bo", "2026-05-10")
+    + ballot_by("Cy", "reject")
+    + ballot_by("Di", "reject")
+}
+
+const unnamed_round = "a round was split that day, so the ballot must name its round"
+
+test "a ballot that's posted twice as a round splits doesn't count in the next" with scenarios {
+  with_example_rules(() => {
+    ran = run_command("rules -", input: split_round() + ballot_by("Di", "reject"))
+    expect status(ran.stdout, "R1") == "in round 2, waiting for Ann, Bo, Cy, Di"
+    expect ran.stderr == "bird-rounds: line 6 doesn't count: {unnamed_round}\n"
+    expect ran.exit_code == 1
+  })
+}
+
+test "after a split, a ballot counts if it names its round or comes on a later day" with scenarios {
+  ballot =
+    each(ballot_by("Di", "reject", more: `,"round":2`), ballot_by("Di", "reject", "2026-05-11"))
+  with_example_rules(() => {
+    output = standing_on("2026-05-11", split_round() + ballot)
+    expect status(output, "R1") == "in round 2, waiting for Ann, Bo, Cy"
+  })
+}
+
+test "evidence on the day of a split doesn't let a ballot leave out its round" with scenarios {
+  entries = split_round()
+    + ballot_by("Ann", "accept", more: `,"round":2`)
+    + evidence_for("R1", "2026-05-10")
+    + ballot_by("Di", "reject")
+  with_example_rules(() => {
+    ran = run_command("rules -", input: entries)
+    expect status(ran.stdout, "R1") == "in round 3, waiting for Ann, Bo, Cy, Di"
+    expect ran.stderr == "bird-rounds: line 8 doesn't count: {unnamed_round}\n"
+  })
+}
