@@ -228,6 +228,44 @@ test "the library agrees with the model after every step" (seed: u64) {
   }
 }
 
+// A ballot that counted, and the round that it counted in.
+data Cast { ballot: Ballot, round: Int? }
+
+fn Committee.open_round(self, ballot: Ballot) -> Int? { (try @report(ballot.report)).open_round() }
+
+// Evidence asks everyone to vote afresh, so a ballot that follows it isn't taken to be a copy.
+test "a ballot that's posted again that day never counts in another round" (seed: u64) {
+  var rng = random.new(seed)
+  var model = random_model(edit rng)
+  var typist = Typist.new(rng.next())
+  var committee = Committee.new(rules_of(model, edit typist), model.today)
+  var cast_today = List<Cast>()
+  for _ in 0..300 {
+    if rng.below(20) == 0 {
+      model.next_day()
+      committee.advance_to(model.today)
+      cast_today.clear()
+    }
+
+    (event, _) = random_event(edit model, edit rng, edit typist)
+    model.close_rounds()
+    round = if event is :ballot(ballot) { committee.open_round(ballot) } else { none }
+    committee.apply(event) catch _ { continue }
+    match event {
+      :ballot(ballot) => cast_today.push(Cast { ballot, round })
+      :evidence(evidence) =>
+        cast_today.retain(cast => not cast.ballot.report.matches(evidence.report))
+      else => {}
+    }
+
+    for cast in cast_today {
+      if committee.open_round(cast.ballot) != cast.round {
+        expect committee.apply(:ballot(cast.ballot)) fails _
+      }
+    }
+  }
+}
+
 // A line of a history, and the model's reasons to refuse it.
 data Written { text: Text, faults: Faults }
 
