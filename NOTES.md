@@ -3,9 +3,9 @@
 ## Open questions
 SPEC.md leaves these open. Each says what the program does until the owner decides.
 
-- **Should a ballot have to name its round?** It needn't. If the ballot that closes a split round is
-  entered twice, the copy counts as that member's vote in the next round, with no warning. Requiring
-  `round` after the first would stop that, but would refuse histories that are read today.
+- **Should a ballot have to name its round on the day of new evidence too?** It needn't, unless a
+  round was split that day. So if Ann votes, evidence sets the round aside or reopens the verdict,
+  and her ballot is posted again, the copy is her vote in the new round, with no warning.
 - **Should a near miss of a member's name get a warning?** It gets none. McKay can vote on a
   sighting by Mc Kay, Νίκος on one by ΝΙΚΟΣ, and O'Neil on one by ONeil.
 - **Should the JSON hide the tally of a round that evidence set aside?** It shows it, though the
@@ -38,6 +38,8 @@ SPEC.md leaves these open. Each says what the program does until the owner decid
 - A report can't come in before the day of its sighting. A sighting from before the history began
   goes by the list in the rules.
 - A member's later ballot in a round replaces their earlier one.
+- After a split, a ballot needs its `round` for the rest of that day, whatever closed the round and
+  whatever follows. A split in the last round closes as a rejection, so it doesn't bring that need.
 - A round has no deadline. One that lacks a quorum waits until somebody else can vote.
 - A new member owes a vote in the rounds that are already open. One who leaves or stands aside takes
   their open ballots with them, and closed rounds stand.
@@ -57,4 +59,5 @@ SPEC.md leaves these open. Each says what the program does until the owner decid
   through, but is counted by itself.
 - Ballots on an open round are shown as a number, without which way they went. Once evidence has set
   the round aside, the JSON has its tally, though the text doesn't.
-- An entry with several faults is refused for just one of them.
+- An entry with several faults is refused for just one of them. A ballot is only told to name its
+  round if nothing else is wrong with it.

@@ -171,6 +171,8 @@ pub fn Model.ballot(edit self, id: Int, member: Int, is_for: Bool, round: Int?) 
 
   if report.recused.has(member) { faults.push(:recused) }
   if round is some(number) and number != report.rounds.size + 1 { faults.push(:wrong_round) }
+  split_days = report.rounds.filter(past => past.ending == :split).map(past => past.ended)
+  if round is none and split_days.has(@today) { faults.push(:round_not_named) }
   if faults.is_empty() { @reports[id].votes[member] = is_for }
   faults
 }

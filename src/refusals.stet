@@ -8,6 +8,7 @@ pub table Refusal   | message: Str {
   not_under_review  | "that report needs no review"
   already_decided   | "that report has been decided"
   wrong_round       | "that round isn't the open one"
+  round_not_named   | "a round was split that day, so the ballot must name its round"
   unknown_report    | "no such report has been received"
   id_taken          | "another report has that id"
   seen_in_future    | "the sighting is later than its report"

@@ -64,13 +64,18 @@ fn Report.check_open(self) {
   }
 }
 
+fn Report.was_split_on(self, day: Date) -> Bool {
+  @past_rounds.any(round => round.ending is :split and round.ended == day)
+}
+
 // Records a ballot, in place of any that the member has cast in this round. If it names a round, it
-// counts only in that one.
-pub fn Report.cast(edit self, member: Name, vote: Vote, round: Int?) {
+// counts only in that one. After a split it has to for the rest of the day, since it could be a
+// copy of one from the round that was split.
+pub fn Report.cast(edit self, member: Name, vote: Vote, round: Int?, today: Date) {
   claim succeeds
     == (old @status is :voting
       and (old self).may_vote(member)
-      and (round is none or round == (old self).open_round()))
+      and (old self).is_for_open_round(round, today))
   claim if succeeds { @ballots.get(member.key) == vote }
   claim every other: Text {
     other == member.key or @ballots.get(other) == (old @ballots).get(other)
@@ -83,6 +88,7 @@ pub fn Report.cast(edit self, member: Name, vote: Vote, round: Int?) {
   if member.is_among(@observers) { fail Refusal.own_sighting }
   if member.is_among(@recused) { fail Refusal.recused }
   if round is not none and round != @open_round() { fail Refusal.wrong_round }
+  if round is none and @was_split_on(today) { fail Refusal.round_not_named }
   @ballots[member.key] = vote
 }
 
@@ -200,6 +206,15 @@ pub spec fn Report.keeps_past_of(self, earlier: Report) -> Bool {
 // Those on the panel who may vote on this report.
 pub spec fn Report.voters(self, panel: [Name]) -> [Name] {
   panel.filter(member => not member.is_in(@observers) and not member.is_in(@recused))
+}
+
+// Whether a ballot that's cast today, and names this round or none, is taken to be for the open
+// one.
+pub spec fn Report.is_for_open_round(self, round: Int?, today: Date) -> Bool {
+  match round {
+    some(number) => number == @past_rounds.size + 1
+    none => every past in @past_rounds { past.ended != today or past.ending is not :split }
+  }
 }
 
 pub type Ballots = SpecMap<Text, Vote>

@@ -8,9 +8,9 @@ fn Report.settle_with(edit self, panel: Str) {
   @settle(name_list(panel), sample_rules().voting, date("2020-02-01"))
 }
 
-fn Report.vote(edit self, members: Str, vote: Vote) {
+fn Report.vote(edit self, members: Str, vote: Vote, round: Int? = none) {
   for member in name_list(members) {
-    @cast(member, vote, none)
+    @cast(member, vote, round, date("2020-02-01"))
     @settle_with("Ann Bo Cy")
   }
 }
@@ -30,9 +30,10 @@ test "a split vote goes around again, and everyone votes afresh" {
   report.vote("Ann Bo", :accept)
   report.vote("Cy", :reject)
   expect report.open_round() == 2 and report.is_owed_by(name("Ann"))
-  expect report.cast(name("Cy"), :accept, 1) fails :wrong_round
-  report.vote("Ann Bo", :accept)
-  report.vote("Cy", :reject)
+  expect report.vote("Cy", :accept, round: 1) fails :wrong_round
+  expect report.vote("Cy", :accept) fails :round_not_named
+  report.vote("Ann Bo", :accept, round: 2)
+  report.vote("Cy", :reject, round: 2)
   expect report.past_rounds.map(round => round.ending) == [:split, :accepted]
 }
 

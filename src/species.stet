@@ -176,7 +176,7 @@ pub fn Species.cast(edit self, at: Int, member: Name, vote: Vote, round: Int?, s
 
   if not member.is_among(sitting.members) { fail Refusal.not_a_member }
   if not member.is_among(@panel(at, sitting.members)) { fail Refusal.own_sighting }
-  @reports[at].cast(member, vote, round)
+  @reports[at].cast(member, vote, round, @today)
   prove @keeps_reports_of(old self)
   spec between = @reports[at]
   @settle_bird(at, sitting)
@@ -563,7 +563,7 @@ pub spec fn Species.can_take_ballot(
   @reports.get(at) is some(report)
     and report.status is :voting
     and member.is_in(@voters(at, sitting))
-    and (round is none or round == report.past_rounds.size + 1)
+    and report.is_for_open_round(round, @today)
 }
 
 // Each `took_` function says whether this is what an event that counts makes of `earlier`.
