@@ -488,3 +488,34 @@ test "evidence on the day of a split doesn't let a ballot leave out its round" w
     expect ran.stderr == "bird-rounds: line 8 doesn't count: {unnamed_round}\n"
   })
 }
+
+test "a refused entry doesn't set the standing's day" with scenarios {
+  entries = two_hoopoes() + ballot_by("Ann", "accept", "2062-05-11")
+  refusal = "bird-rounds: line 11 doesn't count: that report has been decided\n"
+  with_example_rules(() => {
+    ran = run_command("rules -", input: entries)
+    expect ran.stdout.starts_with("Standing at the end of 2026-05-10\n")
+    expect_hoopoe(ran.stdout, "On the review list", 2, "leaves 2026-05-11")
+    expect ran.stderr == refusal and ran.exit_code == 1
+    expect standing_on("2026-05-10", entries) == ran.stdout
+    expect run_command("rules - --on 2062-05-11", input: entries) == CommandResult {
+      exit_code: 1,
+      stdout: standing_on("2062-05-11", two_hoopoes()),
+      stderr: refusal,
+    }
+  })
+}
+
+test "a history in which nothing counts has no standing without --on" with scenarios {
+  entries = ballot_by("Ann", "accept", "2062-05-11")
+  refusal = "bird-rounds: line 1 doesn't count: no such report has been received\n"
+  with_example_rules(() => {
+    expect run_command("rules -", input: entries) == CommandResult {
+      exit_code: 2,
+      stderr: "{refusal}bird-rounds: no entry counts, so name a day with --on\n",
+    }
+
+    expect run_command("rules - --on 2062-05-11", input: entries)
+      == CommandResult { exit_code: 1, stdout: standing_on("2062-05-11", ""), stderr: refusal }
+  })
+}
