@@ -267,7 +267,7 @@ test "a ballot that's posted again that day never counts in another round" (seed
 }
 
 // A line of a history, and the model's reasons to refuse it.
-data Written { text: Text, faults: Faults }
+pub data Written { date: Date, text: Text, faults: Faults }
 
 // Takes the model through some steps to the end of a day. Returns each day's lines.
 fn random_days(
@@ -285,7 +285,7 @@ fn random_days(
       (event, faults) = random_event(edit model, edit rng, edit typist)
       model.close_rounds()
       text = "\{\"date\":\"{model.today}\",{json.encode(event).trim_prefix("\{")}"
-      days.get_or_insert(model.today, []).push(Written { text, faults })
+      days.get_or_insert(model.today, []).push(Written { date: model.today, text, faults })
     }
   }
 
@@ -302,6 +302,15 @@ fn interleaved(take days: List<List<Written>>, edit rng: Rng) -> List<Written> {
   }
 
   lines
+}
+
+// Makes up rules and a jumbled history, for tests that need no more of the model.
+pub fn random_history(steps: Int, edit rng: Rng) -> (Rules, List<Written>) {
+  var model = random_model(edit rng)
+  var typist = Typist.new(rng.next())
+  rules = rules_of(model, edit typist)
+  days = random_days(steps, edit model, edit rng, edit typist)
+  (rules, interleaved(days, edit rng))
 }
 
 test "a jumbled history, read and replayed up to a day, agrees with the model" (seed: u64) {

@@ -1,6 +1,8 @@
 // These tests run the real main on a simulated machine.
+import random
 import server/scenarios { CommandResult, run_command, start_command }
-import ./fixtures { history_json, rules_json }
+import ./agreement { Written, random_history }
+import ./fixtures { date, history_json, rules_json }
 
 const example_rules: [u8] = embed "../example/rules.json"
 const example_history: [u8] = embed "../example/history.jsonl"
@@ -517,5 +519,50 @@ test "a history in which nothing counts has no standing without --on" with scena
 
     expect run_command("rules - --on 2062-05-11", input: entries)
       == CommandResult { exit_code: 1, stdout: standing_on("2062-05-11", ""), stderr: refusal }
+  })
+}
+
+fn history_of(lines: [Written]) -> Text { lines.map(line => line.text).join("\n") }
+
+test "refused entries change nothing in the standing, and each is named" (seed: u64)
+    with scenarios {
+  var rng = random.new(seed)
+  (rules, written) = random_history([0, 5, 40, 150][rng.below(4)], edit rng)
+
+  // Besides those that the history has, some are dated long before or after it.
+  var lines = written
+  for _ in 0..rng.below(3) {
+    day = ["1962-05-11", "2020-01-01", "2062-05-11"][rng.below(3)]
+    text = evidence_for("unheard of", day).trim()
+    lines.insert(rng.below(lines.size + 1), Written {
+      date: date(day),
+      text,
+      faults: [:unknown_report],
+    })
+  }
+
+  counting = lines.filter(line => line.faults.is_empty())
+  refused = lines.size - counting.size
+  command = ["rules -", "rules - --json"][rng.below(2)]
+  with_tool(() => {
+    scenarios.write_file("rules", json.encode(rules))
+    ran = run_command(command, input: history_of(lines))
+    if counting.map(line => line.date).max() is some(day) {
+      expect run_command("{command} --on {day}", input: history_of(counting))
+        == CommandResult { stdout: ran.stdout }
+      expect ran.exit_code == if refused == 0 { 0 } else { 1 }
+      expect ran.stderr.count("\n") == refused
+    } else {
+      expect ran.exit_code == 2 and ran.stdout == ""
+      expect ran.stderr.count("\n") == refused + 1
+        and ran.stderr.ends_with("name a day with --on\n")
+    }
+
+    for at, line in lines {
+      expect line.faults.is_empty()
+        or line.faults.any(
+          fault => ran.stderr.contains("line {at + 1} doesn't count: {fault.message}\n")
+        )
+    }
   })
 }
