@@ -10,9 +10,6 @@ SPEC.md leaves these open. Each says what the program does until the owner decid
   sighting by Mc Kay, Νίκος on one by ΝΙΚΟΣ, and O'Neil on one by ONeil.
 - **Should the JSON hide the tally of a round that evidence set aside?** It shows it, though the
   text doesn't. If only one member had voted, that tells the rest how, just before they vote again.
-- **Should a refused entry set the standing's day?** It does, without `--on`. So a ballot that's
-  misdated 2062 and refused still gives the review list of 2062. The alternative is the day of the
-  latest entry that counts.
 - **Is a count that's reached on 31 December enough to leave the list?** Not if it needs a bird that's
   too old on 1 January. A day earlier, the species would have left, and might have stayed off.
 
@@ -29,7 +26,7 @@ SPEC.md leaves these open. Each says what the program does until the owner decid
    one bird counted twice, or of an acceptance that no longer stands.
 7. Swapping an apostrophe or a hyphen for another of its kind, in any name, changes nothing in the
    answer but the spelling shown. README.md lists the marks of each kind.
-8. An entry that's refused changes nothing.
+8. An entry that's refused changes nothing in the standing, not even its day.
 
 ## Other rules
 - What Unicode holds to be the same text as a listed mark matches it too: U+1FEF and U+1FFD are

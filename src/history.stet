@@ -39,10 +39,15 @@ pub fn parse(source: [u8]) -> List<Entry> fails InvalidLine {
 }
 
 pub data Refused { line: Int, reason: Refusal }
-pub data Replay { committee: Committee, refused: List<Refused> }
+
+pub data Replay {
+  committee: Committee,
+  refused: List<Refused>,
+  last_counted: Date?,  // the day of the latest entry that counts
+}
 
 // The entries up to the end of `last_day`, in the order that they're taken.
-fn due_entries(take entries: List<Entry>, last_day: Date) -> List<Entry> {
+fn due_entries(entries: [Entry], last_day: Date) -> List<read Entry> {
   claim is_permutation(result, entries.filter(entry => entry.date <= last_day))
   claim every at in 1..result.size { result[at - 1].date <= result[at].date }
   claim if are_in_line_order(entries) {
@@ -51,9 +56,13 @@ fn due_entries(take entries: List<Entry>, last_day: Date) -> List<Entry> {
     }
   }
 
-  entries.retain(entry => entry.date <= last_day)
-  entries.sort_by(entry => entry.date)
-  entries
+  var due = List<read Entry>()
+  for entry in entries {
+    if entry.date <= last_day { due.push(entry) }
+  }
+
+  due.sort_by(entry => entry.date)
+  due
 }
 
 spec fn are_in_line_order(entries: [Entry]) -> Bool {
@@ -64,8 +73,8 @@ spec fn are_in_line_order(entries: [Entry]) -> Bool {
 
 // Replays the entries up to the end of `last_day`. They're taken by date, and those of one day in
 // the order given. An entry that's refused is listed, and the rest go ahead without it.
-pub fn replay(rules: Rules, take entries: List<Entry>, last_day: Date) -> Replay {
-  spec due = due_entries(old entries, last_day)
+pub fn replay(rules: Rules, entries: [Entry], last_day: Date) -> Replay {
+  spec due = due_entries(entries, last_day)
 
   claim result.committee.began_with(rules, due.first()?.date else last_day)
   claim result.committee.today == last_day
@@ -81,17 +90,53 @@ pub fn replay(rules: Rules, take entries: List<Entry>, last_day: Date) -> Replay
   // A refusal is never passed over in silence.
   claim result.refused.size == Committee.apply.calls.count(call => call.result is none)
 
-  entries = due_entries(entries, last_day)
-  var committee = Committee.new(rules, entries.first()?.date else last_day)
+  // No entry that counts is after `last_counted`, and one is on it.
+  claim every Committee.apply(committee, _) returned _ {
+    result.last_counted is some(day) and committee.today <= day
+  }
+
+  claim if result.last_counted is some(day) {
+    any Committee.apply(committee, _) returned _ { committee.today == day }
+  }
+
+  in_turn = due_entries(entries, last_day)
+  first_day = in_turn.first()?.date else last_day
+  var committee = Committee.new(rules, first_day)
   var refused = List<Refused>()
-  for entry in entries {
-    invariant committee.began_with(rules, entries.first()?.date else last_day)
-    invariant committee.today >= (entries.first()?.date else last_day)
+  var last_counted: Date? = none
+  for entry in in_turn {
+    invariant committee.began_with(rules, first_day)
+    invariant committee.today >= first_day
+    invariant every Committee.apply(earlier, _) returned _ {
+      last_counted is some(day) and earlier.today <= day <= committee.today
+    }
 
     committee.advance_to(entry.date) catch _ { panic("the entries are sorted") }
-    committee.apply(entry.event) catch reason { refused.push(Refused { line: entry.line, reason }) }
+    committee.apply(entry.event) catch reason {
+      refused.push(Refused { line: entry.line, reason })
+      continue
+    }
+
+    last_counted = entry.date
   }
 
   committee.advance_to(last_day) catch _ { panic("no entry is after the last day") }
-  Replay { committee, refused }
+  Replay { committee, refused, last_counted }
+}
+
+// The history has no day to stop at, since it's empty or every entry is refused.
+pub data NothingCounts { refused: List<Refused> }
+
+// Replays the entries up to the end of the day of the latest one that counts. Every one that's
+// refused is listed, even if it's after that day.
+pub fn replay_all(rules: Rules, entries: [Entry]) -> Replay fails NothingCounts {
+  claim if succeeds { result.last_counted == result.committee.today }
+
+  latest = entries.map(entry => entry.date).max() else fail NothingCounts { refused: [] }
+  var whole = replay(rules, entries, latest)
+  last_day = whole.last_counted else fail NothingCounts { refused: whole.refused }
+
+  // Time had to pass for the later entries to be tried, and a committee can't go back.
+  if last_day != latest { whole.committee = replay(rules, entries, last_day).committee }
+  whole
 }

@@ -33,3 +33,11 @@ expect_equal() {
 
 expect_equal 'accepted reports' "$(grep -c '7-0  *accepted$' out)" 40000
 expect_equal 'recent birds' "$(awk '/^S[0-9]/ { birds += $2 } END { print birds }' out)" 5000
+
+# A refused entry with a wild date changes nothing.
+echo '{"date":"9999-12-31","type":"evidence","report":"unheard of"}' >> history.jsonl
+code=0
+"$PROGRAM" rules.json history.jsonl > out_with_refusal 2> errors || code=$?
+expect_equal 'as the exit code' "$code" 1
+expect_equal 'refusal' "$(grep -c "line 340001 doesn't count" errors)" 1
+cmp out out_with_refusal
