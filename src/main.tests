@@ -566,3 +566,12 @@ test "refused entries change nothing in the standing, and each is named" (seed: 
     }
   })
 }
+
+test "the JSON doesn't give away a ballot in a round that was set aside" with scenarios {
+  entries = sighted("R1", "Hoopoe") + ballot_by("Ann", "reject") + evidence_for("R1", "2026-05-11")
+  with_example_rules(() => {
+    output = json.parse(standing_on("2026-05-11", entries, "--json"))
+    expect output.at("reports").item(0).at("past_rounds").json()
+      == `[{"ended":"2026-05-11","ending":"set_aside"}]`
+  })
+}
