@@ -1,4 +1,6 @@
 import json
+import random
+import ./agreement { random_history }
 import ./history
 import ./rules { Rules }
 import ./events { Event, SameBird }
@@ -45,6 +47,39 @@ test "a species that has just reached its count is shown to be leaving the list"
   expect standing.species[0].is_listed
   expect standing.species[0].coming_change
     == Change { from: date("2020-05-02"), is_listed: false, birds: 2 }
+}
+
+// A ballot's position among the entries, its report, and how many rounds that had been through.
+data Cast { at: Int, report: Name, past_rounds: Int }
+
+test "a ballot leaves no trace of its vote, unless its round is decided or split" (seed: u64) {
+  var rng = random.new(seed)
+  (rules, lines) = random_history([20, 100, 300][rng.below(3)], edit rng)
+  var entries = history.parse(lines.map(line => line.text).join("\n"))
+  entries.sort_by(entry => entry.date)
+
+  var committee = Committee.new(rules, date("2019-01-01"))
+  var ballots = List<Cast>()
+  for at, entry in entries {
+    if entry.event is :ballot(cast) and committee.report(cast.report) is some(report) {
+      ballots.push(Cast { at, report: report.id, past_rounds: report.past_rounds.size })
+    }
+
+    committee.advance_to(entry.date)
+    committee.apply(entry.event) catch _ {}
+  }
+
+  // Turn around some of the ballots whose rounds are still open, or were set aside.
+  for cast in ballots {
+    ending = (try committee.report(cast.report)).past_rounds.get(cast.past_rounds)?.ending
+    if ending is some(:accepted | :rejected | :split) or rng.below(2) == 0 { continue }
+    if edit entries[cast.at].event is :ballot(secret) {
+      secret.vote = if secret.vote is :accept { :reject } else { :accept }
+    }
+  }
+
+  turned = history.replay(rules, entries, committee.today).committee
+  expect Standing.of(turned) == Standing.of(committee)
 }
 
 test "the library example in the README" {
