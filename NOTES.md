@@ -8,8 +8,6 @@ SPEC.md leaves these open. Each says what the program does until the owner decid
   and her ballot is posted again, the copy is her vote in the new round, with no warning.
 - **Should a near miss of a member's name get a warning?** It gets none. McKay can vote on a
   sighting by Mc Kay, Νίκος on one by ΝΙΚΟΣ, and O'Neil on one by ONeil.
-- **Should the JSON hide the tally of a round that evidence set aside?** It shows it, though the
-  text doesn't. If only one member had voted, that tells the rest how, just before they vote again.
 - **Is a count that's reached on 31 December enough to leave the list?** Not if it needs a bird that's
   too old on 1 January. A day earlier, the species would have left, and might have stayed off.
 
@@ -54,7 +52,7 @@ SPEC.md leaves these open. Each says what the program does until the owner decid
 - A return that undoes a removal is shown like any other, with the count of recent birds.
 - A species that the rules don't name needs review. A misspelled one is therefore never waved
   through, but is counted by itself.
-- Ballots on an open round are shown as a number, without which way they went. Once evidence has set
-  the round aside, the JSON has its tally, though the text doesn't.
+- Ballots on an open round are shown as a number, without which way they went. A round that evidence
+  set aside has no `tally` in the standing, just `ended` and `ending`.
 - An entry with several faults is refused for just one of them. A ballot is only told to name its
   round if nothing else is wrong with it.

@@ -125,7 +125,8 @@ pub fn Model.close_rounds(edit self) {
 fn ModelReport.end_round(edit self, ended: Date, ending: Ending) {
   accepts = @votes.count((_, is_for) => is_for)
   rejects = @votes.count((_, is_for) => not is_for)
-  @rounds.push(Round { ended, tally: Tally { accepts, rejects }, ending })
+  tally = if ending == :set_aside { none } else { Tally { accepts, rejects } }
+  @rounds.push(Round { ended, tally, ending })
   @votes.clear()
 }
 

@@ -12,7 +12,10 @@ import ./rules { Tally, Voting }
 pub type Vote = accept | reject
 pub type Status = unreviewed | voting | accepted | rejected
 pub type Ending = accepted | rejected | split | set_aside
-pub data Round { ended: Date, tally: Tally, ending: Ending }
+
+// The ballots in a round that was set aside stay secret, since everyone is about to vote again.
+pub data Round { ended: Date, tally: Tally?, ending: Ending }
+  where (tally is none) == (ending is :set_aside)
 
 pub type Report {
   pub readonly id: Name,
@@ -117,7 +120,8 @@ pub fn Report.add_evidence(edit self, observers: [Name], today: Date) {
 }
 
 fn Report.record_round(edit self, ended: Date, ending: Ending) {
-  @past_rounds.push(Round { ended, tally: @tally(), ending })
+  tally = if ending is :set_aside { none } else { @tally() }
+  @past_rounds.push(Round { ended, tally, ending })
 }
 
 // Withdraws the open round's ballots from people who are no longer on the panel.
@@ -258,11 +262,12 @@ pub spec fn Report.follows(
   }
 
   round = @past_rounds.last() else return false
+  tally = round.tally else return false
   @past_rounds == earlier.past_rounds + [round]
     and round.ended == today
-    and round.tally.accepts == votes(:accept, ballots, voters)
-    and round.tally.rejects == votes(:reject, ballots, voters)
-    and match voting.verdict(earlier.splits, round.tally) {
+    and tally.accepts == votes(:accept, ballots, voters)
+    and tally.rejects == votes(:reject, ballots, voters)
+    and match voting.verdict(earlier.splits, tally) {
       some(:accepted) =>
         round.ending is :accepted and @status is :accepted and @holds(ballots, voters)
       some(:rejected) =>
@@ -317,7 +322,7 @@ pub spec fn Report.has_restarted(
       @past_rounds.last() is some(round)
         and @past_rounds == earlier.past_rounds + [round]
         and round.ending is :set_aside
-        and round.tally == earlier.tally()
+        and round.tally is none
         and round.ended == today
     } else {
       @past_rounds == earlier.past_rounds

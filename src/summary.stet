@@ -34,11 +34,8 @@ fn report_row(report: ReportStanding) -> List<Text> {
 }
 
 fn round_text(round: Round) -> Text {
-  if round.ending is :set_aside {
-    "set aside"
-  } else {
-    "{round.tally.accepts}-{round.tally.rejects}"
-  }
+  tally = round.tally else return "set aside"
+  "{tally.accepts}-{tally.rejects}"
 }
 
 fn open_round_text(round: OpenRound) -> Text {
