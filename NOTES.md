@@ -1,15 +1,11 @@
 # Notes
 
 ## Open questions
-SPEC.md leaves these open. Each says what the program does until the owner decides.
+SPEC.md leaves this open. It says what the program does until the owner decides.
 
 - **Should a ballot have to name its round on the day of new evidence too?** It needn't, unless a
   round was split that day. So if Ann votes, evidence sets the round aside or reopens the verdict,
   and her ballot is posted again, the copy is her vote in the new round, with no warning.
-- **Should a near miss of a member's name get a warning?** It gets none. McKay can vote on a
-  sighting by Mc Kay, Νίκος on one by ΝΙΚΟΣ, and O'Neil on one by ONeil.
-- **Is a count that's reached on 31 December enough to leave the list?** Not if it needs a bird that's
-  too old on 1 January. A day earlier, the species would have left, and might have stayed off.
 
 ## Rules that must always hold
 1. Nobody's vote counts on their own sighting, or on a report that they've stood aside from,
@@ -29,6 +25,7 @@ SPEC.md leaves these open. Each says what the program does until the owner decid
 ## Other rules
 - What Unicode holds to be the same text as a listed mark matches it too: U+1FEF and U+1FFD are
   apostrophes, and U+0149 is an apostrophe and an n.
+- A near miss of a member's name gets no warning. McKay can vote on a sighting by Mc Kay.
 - Entries are taken by date, and those of one day in the order of their lines.
 - A report can't come in before the day of its sighting. A sighting from before the history began
   goes by the list in the rules.
@@ -49,6 +46,7 @@ SPEC.md leaves these open. Each says what the program does until the owner decid
 - Reports that needed no review count toward their species, unless the rules say not.
 - An accepted report doesn't count toward its species while evidence has it reopened, nor uphold
   its removal.
+- A count that's reached on 31 December has to hold on 1 January for the species to leave.
 - A return that undoes a removal is shown like any other, with the count of recent birds.
 - A species that the rules don't name needs review. A misspelled one is therefore never waved
   through, but is counted by itself.
