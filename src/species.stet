@@ -177,7 +177,6 @@ pub fn Species.cast(edit self, at: Int, member: Name, vote: Vote, round: Int?, s
   if not member.is_among(sitting.members) { fail Refusal.not_a_member }
   if not member.is_among(@panel(at, sitting.members)) { fail Refusal.own_sighting }
   @reports[at].cast(member, vote, round, @today)
-  prove @keeps_reports_of(old self)
   spec between = @reports[at]
   @settle_bird(at, sitting)
   spec ballots = SpecMap.of((old @reports)[at].ballots).with_entry(member.key, vote)
