@@ -1,11 +1,7 @@
 # Notes
 
 ## Open questions
-SPEC.md leaves this open. It says what the program does until the owner decides.
-
-- **Should a ballot have to name its round on the day of new evidence too?** It needn't, unless a
-  round was split that day. So if Ann votes, evidence sets the round aside or reopens the verdict,
-  and her ballot is posted again, the copy is her vote in the new round, with no warning.
+None.
 
 ## Rules that must always hold
 1. Nobody's vote counts on their own sighting, or on a report that they've stood aside from,
@@ -13,7 +9,7 @@ SPEC.md leaves this open. It says what the program does until the owner decides.
 2. One bird counts once toward its species, however many people report it.
 3. A report is judged under the review list in force on the day of the sighting, and nothing that
    happens later changes what that list was.
-4. No round closes while somebody still owes a vote, or with fewer votes than the quorum.
+4. No round closes with fewer ballots than the quorum, or while a vote is owed unless it's overdue.
 5. A split vote goes around again, with fresh ballots, until the rounds run out.
 6. A species leaves the review list only when enough distinct birds have been accepted in recent
    years, and returns when there are too few. No day begins with it off the list on the strength of
@@ -21,6 +17,10 @@ SPEC.md leaves this open. It says what the program does until the owner decides.
 7. Swapping an apostrophe or a hyphen for another of its kind, in any name, changes nothing in the
    answer but the spelling shown. README.md lists the marks of each kind.
 8. An entry that's refused changes nothing in the standing, not even its day.
+9. A deadline has the same effect, on the same day, whether or not anything is posted then.
+10. A reserve's ballot counts only in a round that's short of members or overdue, and never on their
+    own bird.
+11. With no deadlines and no reserves, a round waits for every member who may vote, and nobody else.
 
 ## Other rules
 - What Unicode holds to be the same text as a listed mark matches it too: U+1FEF and U+1FFD are
@@ -32,7 +32,18 @@ SPEC.md leaves this open. It says what the program does until the owner decides.
 - A member's later ballot in a round replaces their earlier one.
 - After a split, a ballot needs its `round` for the rest of that day, whatever closed the round and
   whatever follows. A split in the last round closes as a rejection, so it doesn't bring that need.
-- A round has no deadline. One that lacks a quorum waits until somebody else can vote.
+  Nor does evidence alone.
+- With `voting.days`, a round is due that many days after its report came in, the round before it
+  split or evidence came, whichever is latest. A date past the calendar's end means no deadline.
+- From the next day it's overdue, and closes as soon as its ballots make a quorum. If it has them
+  already, that's after that day's review list is settled, and before that day's entries.
+- A round that closes while members owe a ballot names them, and never a reserve.
+- A round that lacks a quorum waits until somebody else can vote, even if it's overdue.
+- A round that's short of members calls the first free reserves, just enough for a quorum. An overdue
+  one calls them all. A reserve who's no longer called loses their ballot, and doesn't get it back if
+  they're called again.
+- A reserve who joins keeps their open ballots and the spelling of their name, and goes last among
+  the members.
 - A new member owes a vote in the rounds that are already open. One who leaves or stands aside takes
   their open ballots with them, and closed rounds stand.
 - A recusal from a report that isn't being voted on is refused. It can be made once evidence reopens it.
@@ -53,4 +64,5 @@ SPEC.md leaves this open. It says what the program does until the owner decides.
 - Ballots on an open round are shown as a number, without which way they went. A round that evidence
   set aside has no `tally` in the standing, just `ended` and `ending`.
 - An entry with several faults is refused for just one of them. A ballot is only told to name its
-  round if nothing else is wrong with it.
+  round if nothing else is wrong with it. A free reserve who isn't called to an open round is told
+  that, whichever round their ballot names.
