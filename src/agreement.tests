@@ -8,7 +8,7 @@ import ./events { Ballot, DifferentBird, Event, Evidence, Membership, Recusal, S
 import ./fixtures { date }
 import ./history
 import ./model { Faults, Model }
-import ./rules { Counting, Positive, Rules, Thresholds, Voting }
+import ./rules { Counting, Days, Positive, Rules, Thresholds, Voting }
 import ./standing { OpenRound, ReportStanding, SpeciesStanding, Standing, VotesOwed }
 import ./typing { Typist }
 
@@ -28,6 +28,7 @@ fn random_model(edit rng: Rng) -> Model {
   Model {
     quorum: 1 + rng.below(3),
     percents,
+    days: if rng.below(3) == 0 { none } else { [1, 3, 14, 100, 1000][rng.below(5)] },
     years: 1 + rng.below(3),
     remove_at,
     restore_below: rng.below(remove_at + 1),
@@ -44,7 +45,7 @@ fn rules_of(model: Model, edit typist: Typist) -> Rules {
 
   Rules {
     members: model.members.map(who => typist.introduce(person(who))),
-    voting: Voting { quorum: model.quorum, rounds },
+    voting: Voting { quorum: model.quorum, rounds, days: model.days.map(days => Days(days)) },
     review_list: [0, 1].map(species => typist.introduce(species_name(species))),
     common_species: [typist.introduce(species_name(2))],
     counting: Counting {
@@ -152,6 +153,8 @@ fn expected_report(id: Int, model: Model, typist: Typist) -> ReportStanding {
     ballots: report.votes.size,
     owed_by: model.owing(id).map(who => typist.as_introduced(person(who))),
     lacks_quorum: model.voters(id).size < model.quorum,
+    due: model.due(id),
+    is_overdue: model.days.map(_ => model.is_overdue(id)),
   }
 
   ReportStanding {

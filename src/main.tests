@@ -575,3 +575,85 @@ test "the JSON doesn't give away a ballot in a round that was set aside" with sc
       == `[{"ended":"2026-05-11","ending":"set_aside"}]`
   })
 }
+
+// The tests below give the example's rules a deadline of 14 days.
+fn deadline_rules() -> List<u8> {
+  example_rules.replace(`"quorum": 3`, `"quorum": 3, "days": 14`)
+}
+
+fn with_deadlines(scene: fn()) {
+  scenarios.run(main, autostart: false, files: [("rules", deadline_rules())], scene)
+}
+
+// Ed's Hoopoe of 1 May, which these members accept on the 10th.
+fn hoopoe_accepted_by(members: Str) -> Text {
+  sighted("R1", "Hoopoe") + accepted("R1", members, "2026-05-10")
+}
+
+fn owed(output: Str, person: Str) -> Text? { (try row(output, "Votes owed", person)).last() }
+
+// One field of a report, from a standing in JSON.
+fn json_field(output: Str, field: Str, at: Int = 0) -> Text {
+  "{json.parse(output).at("reports").item(at).at(field).json()}"
+}
+
+test "a round is due on its last day, and overdue from the next" with scenarios {
+  entries = hoopoe_accepted_by("Ann Bo") + sighted("R2", "Hoopoe", on: "2026-05-02")
+  with_deadlines(() => {
+    due = standing_on("2026-05-15", entries)
+    expect status(due, "R1") == "in round 1, due 2026-05-15, waiting for Cy, Di"
+    expect owed(due, "Cy") == "R1, R2"
+    overdue = standing_on("2026-05-16", entries)
+    expect status(overdue, "R1") == "in round 1, was due 2026-05-15, waiting for Cy, Di"
+    expect owed(overdue, "Cy") == "R1 (overdue), R2"
+  })
+}
+
+test "the JSON gives a round's deadline, and plain ids for the votes owed" with scenarios {
+  (day, is_overdue) = each(("2026-05-15", false), ("2026-05-16", true))
+  with_deadlines(() => {
+    output = standing_on(day, hoopoe_accepted_by("Ann Bo"), "--json")
+    expect json_field(output, "open_round")
+      .ends_with(`"lacks_quorum":false,"due":"2026-05-15","is_overdue":` + "{is_overdue}}")
+    expect output.contains(`{"member":"Cy","reports":["R1"]}`)
+  })
+}
+
+test "a split starts the time again" with scenarios {
+  entries = hoopoe_accepted_by("Ann Bo Cy") + ballot_by("Di", "reject", "2026-05-15")
+  with_deadlines(() => {
+    expect row(standing_on("2026-05-16", entries), "Reports", "R1")?.last_items(2)
+      == ["3-1", "in round 2, due 2026-05-29, waiting for Ann, Bo, Cy, Di"]
+  })
+}
+
+test "evidence starts the time again, even in a round with no ballots" with scenarios {
+  (members, round) = each(("Ann Bo", 2), ("", 1))
+  entries = hoopoe_accepted_by(members) + evidence_for("R1", "2026-05-20")
+  with_deadlines(() => {
+    expect status(standing_on("2026-05-20", entries), "R1")
+      == "in round {round}, due 2026-06-03, waiting for Ann, Bo, Cy, Di"
+  })
+}
+
+test "a date past the calendar's end is no deadline" with scenarios {
+  entries = sighted("R1", "Hoopoe", on: "9999-12-18")
+    + sighted("R2", "Hoopoe", on: "9999-12-17")
+    + accepted("R1", "Ann Bo Cy", "9999-12-18")
+    + accepted("R2", "Ann Bo Cy", "9999-12-18")
+  with_deadlines(() => {
+    output = standing_on("9999-12-31", entries)
+    expect status(output, "R1") == "in round 1, waiting for Di"
+    expect status(output, "R2") == "in round 1, due 9999-12-31, waiting for Di"
+    expect json_field(standing_on("9999-12-31", entries, "--json"), "open_round", at: 1)
+      == `{"number":1,"ballots":3,"owed_by":["Di"],"lacks_quorum":false}`
+  })
+}
+
+test "a deadline is a whole number of days from 1 to 1000" with scenarios {
+  (days, exit_code) = each(("0", 2), ("1", 0), ("1000", 0), ("1001", 2), ("1.5", 2))
+  with_example_rules(() => {
+    change_rules(`"quorum": 3`, "\"quorum\": 3, \"days\": {days}")
+    expect run_command("rules -", input: sighted("R1", "Hoopoe")).exit_code == exit_code
+  })
+}

@@ -16,6 +16,7 @@ pub data ModelReport {
   votes: Map<Int, Bool> = Map(),
   rounds: List<Round> = [],
   circulation: Int = 0,
+  days_waited: Int = 0,  // since it came in, or its latest split or evidence
 }
 
 // People, species and reports are numbers. Species 0 and 1 begin on the list, 2 is common, and the
@@ -23,6 +24,7 @@ pub data ModelReport {
 pub data Model {
   quorum: Int,
   percents: List<(Int, Int)>,
+  days: Int?,
   years: Int,
   remove_at: Int,
   restore_below: Int,
@@ -87,6 +89,15 @@ pub fn Model.next_day(edit self) {
   }
 
   @today = @tomorrow()
+  for edit report in @reports { report.days_waited += 1 }
+}
+
+pub fn Model.due(self, id: Int) -> Date? {
+  @today.plus_days((try @days) - @reports[id].days_waited)
+}
+
+pub fn Model.is_overdue(self, id: Int) -> Bool {
+  @days is some(days) and @reports[id].days_waited > days
 }
 
 pub fn Model.voters(self, id: Int) -> List<Int> {
@@ -118,6 +129,7 @@ pub fn Model.close_rounds(edit self) {
       report.end_round(@today, :rejected)
     } else {
       report.end_round(@today, :split)
+      report.days_waited = 0
     }
   }
 }
@@ -191,6 +203,7 @@ pub fn Model.evidence(edit self, id: Int, observers: [Int]) -> Faults {
   if report.status == :unreviewed { return [] }
   if report.votes.size > 0 { report.end_round(@today, :set_aside) }
   report.circulation = 0
+  report.days_waited = 0
   report.status = :voting
   []
 }

@@ -27,6 +27,8 @@ pub type Report {
   pub readonly ballots: Map<Text, Vote> = Map(),
   pub readonly past_rounds: List<Round> = [],
   pub readonly splits: Size = 0,  // since the latest evidence
+  // A round's time runs from the day that the report came in, or of its latest split or evidence.
+  pub readonly timed_from: Date,
 }
   // Nobody's vote counts on their own sighting.
   claim every observer in @observers { not @ballots.has(observer.key) }
@@ -35,8 +37,15 @@ pub type Report {
   claim if @status is :accepted { @ballots.values().count(vote => vote is :accept) > 0 }
   claim every method { @keeps_past_of(old self) }
 
-pub fn Report.new(id: Name, seen: Date, observers: [Name], needs_review: Bool) -> Report {
-  Report { id, seen, observers, status: if needs_review { :voting } else { :unreviewed } }
+pub fn Report.new(
+  id: Name,
+  seen: Date,
+  observers: [Name],
+  needs_review: Bool,
+  today: Date,
+) -> Report {
+  status: Status = if needs_review { :voting } else { :unreviewed }
+  Report { id, seen, observers, status, timed_from: today }
 }
 
 pub fn Report.open_round(self) -> Int? {
@@ -116,6 +125,7 @@ pub fn Report.add_evidence(edit self, observers: [Name], today: Date) {
   if @status is not :unreviewed { @status = :voting }
   @ballots.clear()
   @splits = 0
+  @timed_from = today
   @observers.extend(observers)
 }
 
@@ -163,6 +173,7 @@ fn Report.close_if_complete(edit self, panel: [Name], voting: Voting, today: Dat
     :split => {
       @record_round(today, :split)
       @splits += 1
+      @timed_from = today
       @ballots.clear()
     }
   }
@@ -258,6 +269,7 @@ pub spec fn Report.follows(
     return @status is :voting
       and @past_rounds == earlier.past_rounds
       and @splits == earlier.splits
+      and @timed_from == earlier.timed_from
       and @holds(ballots, voters)
   }
 
@@ -265,6 +277,7 @@ pub spec fn Report.follows(
   tally = round.tally else return false
   @past_rounds == earlier.past_rounds + [round]
     and round.ended == today
+    and @timed_from == (if round.ending is :split { today } else { earlier.timed_from })
     and tally.accepts == votes(:accept, ballots, voters)
     and tally.rejects == votes(:reject, ballots, voters)
     and match voting.verdict(earlier.splits, tally) {
@@ -289,7 +302,7 @@ pub spec fn Report.is_settled(self, voters: [Name], voting: Voting) -> Bool {
   }
 }
 
-pub spec fn Report.is_new(self, id: Name, seen: Date, observers: [Name]) -> Bool {
+pub spec fn Report.is_new(self, id: Name, seen: Date, observers: [Name], today: Date) -> Bool {
   @id == id
     and @seen == seen
     and @observers == observers
@@ -298,6 +311,7 @@ pub spec fn Report.is_new(self, id: Name, seen: Date, observers: [Name]) -> Bool
     and @ballots.is_empty()
     and @past_rounds.is_empty()
     and @splits == 0
+    and @timed_from == today
 }
 
 pub spec fn Report.has_recused(self, earlier: Report, member: Name) -> Bool {
@@ -316,6 +330,7 @@ pub spec fn Report.has_restarted(
   @status == (if earlier.status is :unreviewed { Status.unreviewed } else { Status.voting })
     and @ballots.is_empty()
     and @splits == 0
+    and @timed_from == today
     and @observers == earlier.observers + more_observers
     and @recused == earlier.recused
     and if earlier.status is :voting and not earlier.ballots.is_empty() {

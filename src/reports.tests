@@ -1,7 +1,7 @@
 import ./fixtures { date, name, name_list, sample_rules }
 
 fn report_by(observers: Str) -> Report {
-  Report.new(name("R1"), date("2020-01-01"), name_list(observers), true)
+  Report.new(name("R1"), date("2020-01-01"), name_list(observers), true, date("2020-01-01"))
 }
 
 fn Report.settle_with(edit self, panel: Str) {
@@ -66,7 +66,8 @@ test "someone who leaves the panel takes their ballot with them" {
 }
 
 test "a report that needs no review takes no ballots" {
-  var report = Report.new(name("R1"), date("2020-01-01"), name_list("Di"), false)
+  var report =
+    Report.new(name("R1"), date("2020-01-01"), name_list("Di"), false, date("2020-01-01"))
   expect report.vote("Ann", :reject) fails :not_under_review
   expect not report.is_owed_by(name("Ann"))
 }

@@ -1,9 +1,11 @@
 // The rules that a committee supplies, and the decisions that follow from them alone.
 import json { Json }
+import time { Date, epoch_day }
 import ./names { Name }
 
 pub type Positive = Int where it >= 1
 pub type Percent = Int where 1 <= it <= 100
+pub type Days = Int where 1 <= it <= 1000
 
 pub data Rules {
   members: List<Name>,  // the committee as the history begins
@@ -20,7 +22,23 @@ pub Rules is Json
 pub data Voting {
   quorum: Positive,          // the fewest ballots that can close a round
   rounds: List<Thresholds>,  // one for each time that a report may go around
+  days: Days? = none,        // how long a round has, if there's a deadline
 } where rounds.size > 0, "there must be at least one round"
+
+// The last day of a round whose time runs from `start`. Past the calendar's end, there's none.
+pub fn Voting.due(self, start: Date) -> Date? {
+  claim every day: Date {
+    (result == day) == (@days is some(days) and epoch_day(day) == epoch_day(start) + days)
+  }
+
+  start.plus_days(try @days)
+}
+
+pub fn Voting.is_overdue(self, start: Date, today: Date) -> Bool {
+  claim result == (@days is some(days) and epoch_day(today) > epoch_day(start) + days)
+
+  @due(start) is some(due) and today > due
+}
 
 // The shares of a round's ballots that decide it. They add up to more than 100, since otherwise a
 // round could both accept and reject.

@@ -69,7 +69,7 @@ pub fn Species.add_report(edit self, id: Name, seen: Date, observers: [Name]) ->
     if (old self).is_settled(sitting) { @is_settled(sitting) }
   }
 
-  @reports.push(Report.new(id, seen, observers, @listing.is_listed_on(seen)))
+  @reports.push(Report.new(id, seen, observers, @listing.is_listed_on(seen), @today))
   @birds.add_report()
   @has_news = true
   prove every sitting: Sitting {
@@ -575,7 +575,7 @@ pub spec fn Species.took_report(
 ) -> Bool {
   @reports.last() is some(report)
     and identical(@reports, earlier.reports + [report])
-    and report.is_new(id, seen, observers)
+    and report.is_new(id, seen, observers, @today)
     and @birds.has_added_one(earlier.birds)
 }
 

@@ -33,7 +33,9 @@ pub data OpenRound {
   ballots: Size,
   owed_by: List<Name>,
   lacks_quorum: Bool,  // even once everyone has voted
-}
+  due: Date? = none,
+  is_overdue: Bool? = none,
+} where (due is none) == (is_overdue is none)
 
 pub data VotesOwed { member: Name, reports: List<Name> }
 
@@ -96,7 +98,7 @@ fn open_round(species: Species, at: Int, sitting: Sitting) -> OpenRound? {
 
   claim (result is not none) == (species.reports[at].status is :voting)
   claim if result is some(round) {
-    round.shows(species.reports[at], species.voters(at, sitting), sitting.voting)
+    round.shows(species.reports[at], species.voters(at, sitting), sitting.voting, species.today)
   }
 
   report = species.reports[at]
@@ -104,11 +106,14 @@ fn open_round(species: Species, at: Int, sitting: Sitting) -> OpenRound? {
   ballots = report.ballots.size
   owed_by = species.panel(at, sitting.members).filter(member => report.is_owed_by(member))
   proof voters_have_voted_or_owe(report, species.impartial(at, sitting.members), sitting.voting)
+  due = sitting.voting.due(report.timed_from)
   OpenRound {
     number,
     ballots,
     lacks_quorum: ballots + owed_by.size < sitting.voting.quorum,
     owed_by,
+    due,
+    is_overdue: due.map(_ => sitting.voting.is_overdue(report.timed_from, species.today)),
   }
 }
 
@@ -153,15 +158,17 @@ spec fn ReportStanding.shows(self, species: Species, at: Int, sitting: Sitting) 
     and @past_rounds == report.past_rounds
     and (@open_round is not none) == (report.status is :voting)
     and if @open_round is some(round) {
-      round.shows(report, species.voters(at, sitting), sitting.voting)
+      round.shows(report, species.voters(at, sitting), sitting.voting, species.today)
     }
 }
 
-spec fn OpenRound.shows(self, report: Report, voters: [Name], voting: Voting) -> Bool {
+spec fn OpenRound.shows(self, report: Report, voters: [Name], voting: Voting, today: Date) -> Bool {
   @number == report.past_rounds.size + 1
     and @ballots == report.ballots.size
     and @owed_by == voters.filter(voter => not report.ballots.has(voter.key))
     and @lacks_quorum == (voters.size < voting.quorum)
+    and @due == voting.due(report.timed_from)
+    and @is_overdue == @due.map(due => today > due)
 }
 
 // The ids of the reports on which this member owes a vote.

@@ -8,7 +8,7 @@ pub fn text(standing: Standing) -> Text {
   sections = [
     "Standing at the end of {standing.day}\n",
     reports_section(standing.reports),
-    votes_section(standing.votes_owed),
+    votes_section(standing.votes_owed, standing.reports),
     species_section("On the review list", standing.species.filter(each => each.is_listed)),
     species_section("No longer reviewed", standing.species.filter(each => not each.is_listed)),
   ]
@@ -40,16 +40,29 @@ fn round_text(round: Round) -> Text {
 
 fn open_round_text(round: OpenRound) -> Text {
   var status = "in round {round.number}"
+  if round.due is some(due) {
+    status += if round.is_overdue == true { ", was due {due}" } else { ", due {due}" }
+  }
+
   if not round.owed_by.is_empty() { status += ", waiting for {with_commas(round.owed_by)}" }
   if round.lacks_quorum { status += " (too few voters for a quorum)" }
   status
 }
 
-fn votes_section(votes_owed: [VotesOwed]) -> Text {
-  section("Votes owed", ["MEMBER", "REPORTS"], votes_owed.map(votes_row))
+fn votes_section(votes_owed: [VotesOwed], reports: [ReportStanding]) -> Text {
+  var overdue = Set<Text>()
+  for report in reports {
+    if report.open_round is some(round) and round.is_overdue == true { overdue.add(report.id.key) }
+  }
+
+  section("Votes owed", ["MEMBER", "REPORTS"], votes_owed.map(owed => votes_row(owed, overdue)))
 }
 
-fn votes_row(owed: VotesOwed) -> List<Text> { ["{owed.member}", with_commas(owed.reports)] }
+// `overdue` has the keys of the overdue reports' ids.
+fn votes_row(owed: VotesOwed, overdue: Set<Text>) -> List<Text> {
+  reports = owed.reports.map(id => if overdue.has(id.key) { "{id} (overdue)" } else { "{id}" })
+  ["{owed.member}", reports.join(", ")]
+}
 
 fn species_section(title: Str, species: [SpeciesStanding]) -> Text {
   section(title, ["SPECIES", "RECENT BIRDS", "CHANGES"], species.map(species_row))
