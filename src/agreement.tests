@@ -7,7 +7,8 @@ import ./committee { Committee }
 import ./events { Ballot, DifferentBird, Event, Evidence, Membership, Recusal, SameBird, Sighting }
 import ./fixtures { date }
 import ./history
-import ./model { Faults, Model }
+import ./model { Faults, Model, ModelRound }
+import ./reports { Round }
 import ./rules { Counting, Days, Positive, Rules, Thresholds, Voting }
 import ./standing { OpenRound, ReportStanding, SpeciesStanding, Standing, VotesOwed }
 import ./typing { Typist }
@@ -146,6 +147,26 @@ fn random_ballot(
   (:ballot(ballot), model.ballot(id, voter, is_for, round))
 }
 
+fn expected_round(round: ModelRound, typist: Typist) -> Round {
+  missed_by = round.missed_by.map(who => typist.as_introduced(person(who)))
+  Round {
+    ended: round.ended,
+    tally: round.tally,
+    ending: round.ending,
+    missed_by: if missed_by.is_empty() { none } else { missed_by },
+  }
+}
+
+// A closed round keeps the spellings of its day, which the model doesn't know, so a member who has
+// come back since is given their new one.
+fn respelled(take report: ReportStanding, typist: Typist) -> ReportStanding {
+  for edit round in report.past_rounds {
+    round.missed_by = round.missed_by.map(members => members.map(member => typist.latest(member)))
+  }
+
+  report
+}
+
 fn expected_report(id: Int, model: Model, typist: Typist) -> ReportStanding {
   report = model.reports[id]
   open_round = OpenRound {
@@ -163,7 +184,7 @@ fn expected_report(id: Int, model: Model, typist: Typist) -> ReportStanding {
     seen: report.seen,
     bird: typist.as_introduced(report_id(report.same_as.keys().sorted()[0])),
     status: report.status,
-    past_rounds: report.rounds,
+    past_rounds: report.rounds.map(round => expected_round(round, typist)),
     open_round: if report.status == :voting { open_round } else { none },
   }
 }
@@ -191,7 +212,10 @@ fn expected_species(species: Int, model: Model, typist: Typist) -> SpeciesStandi
 fn expect_agreement(standing: Standing, model: Model, typist: Typist) {
   expect standing.day == model.today
   expect standing.reports.size == model.reports.size
-  for id, report in standing.reports { expect report == expected_report(id, model, typist) }
+  for id, report in standing.reports {
+    expect respelled(report, typist) == expected_report(id, model, typist)
+  }
+
   expect standing.votes_owed
     == model.members.filter_map(who => expected_votes_owed(who, model, typist))
   expect standing.species == model.rare_species().map(each => expected_species(each, model, typist))

@@ -76,7 +76,7 @@ pub fn Committee.report(self, id: Name) -> read Report? {
   @species[place.species].reports[place.report]
 }
 
-// Lets time pass, which is when the review list changes.
+// Lets time pass, which is when the review list changes and deadlines close rounds.
 pub fn Committee.advance_to(edit self, day: Date) fails Refusal {
   claim fails == (day < old @today)
   claim if succeeds { @today == day }
@@ -98,7 +98,7 @@ pub fn Committee.advance_to(edit self, day: Date) fails Refusal {
 
   if day < @today { fail :day_has_passed }
   if day == @today { return }
-  for edit each in @species { each.advance_to(day, @counting) }
+  for edit each in @species { each.advance_to(day, @sitting, @counting) }
   @today = day
 }
 

@@ -592,6 +592,9 @@ fn hoopoe_accepted_by(members: Str) -> Text {
 
 fn owed(output: Str, person: Str) -> Text? { (try row(output, "Votes owed", person)).last() }
 
+// R1's past rounds and its status.
+fn progress(output: Str) -> List<Text>? { copy (try row(output, "Reports", "R1")).last_items(2) }
+
 // One field of a report, from a standing in JSON.
 fn json_field(output: Str, field: Str, at: Int = 0) -> Text {
   "{json.parse(output).at("reports").item(at).at(field).json()}"
@@ -622,7 +625,7 @@ test "the JSON gives a round's deadline, and plain ids for the votes owed" with 
 test "a split starts the time again" with scenarios {
   entries = hoopoe_accepted_by("Ann Bo Cy") + ballot_by("Di", "reject", "2026-05-15")
   with_deadlines(() => {
-    expect row(standing_on("2026-05-16", entries), "Reports", "R1")?.last_items(2)
+    expect progress(standing_on("2026-05-16", entries))
       == ["3-1", "in round 2, due 2026-05-29, waiting for Ann, Bo, Cy, Di"]
   })
 }
@@ -655,5 +658,84 @@ test "a deadline is a whole number of days from 1 to 1000" with scenarios {
   with_example_rules(() => {
     change_rules(`"quorum": 3`, "\"quorum\": 3, \"days\": {days}")
     expect run_command("rules -", input: sighted("R1", "Hoopoe")).exit_code == exit_code
+  })
+}
+
+test "a round that has a quorum closes on its first overdue day" with scenarios {
+  entries = hoopoe_accepted_by("Ann Bo Cy")
+  with_deadlines(() => {
+    expect status(standing_on("2026-05-15", entries), "R1")
+      == "in round 1, due 2026-05-15, waiting for Di"
+    for day in ["2026-05-16", "2027-01-01"] {
+      output = standing_on(day, entries)
+      expect progress(output) == ["3-0 (missed by Di)", "accepted"]
+      expect output.contains("Votes owed: none\n")
+      expect json_field(standing_on(day, entries, "--json"), "past_rounds")
+        == `[{"ended":"2026-05-16","tally":{"accepts":3,"rejects":0},`
+          + `"ending":"accepted","missed_by":["Di"]}]`
+    }
+  })
+}
+
+test "a deadline closes a round before that day's entries" with scenarios {
+  entries = hoopoe_accepted_by("Ann Bo Cy") + ballot_by("Di", "reject", "2026-05-16")
+  refusal = "bird-rounds: line 5 doesn't count: that report has been decided\n"
+  with_deadlines(() => {
+    late = run_command("rules - --on 2026-05-16", input: entries)
+    expect late.exit_code == 1 and late.stderr == refusal
+    expect progress(late.stdout) == ["3-0 (missed by Di)", "accepted"]
+    ran = run_command("rules -", input: entries)
+    expect ran.exit_code == 1 and ran.stderr == refusal
+    expect ran.stdout.starts_with("Standing at the end of 2026-05-10\n")
+    expect status(ran.stdout, "R1") == "in round 1, due 2026-05-15, waiting for Di"
+  })
+}
+
+test "a verdict at a deadline counts from the next day, though nothing is posted" with scenarios {
+  entries = hoopoe_accepted_by("Ann Bo Cy")
+    + sighted("R2", "Hoopoe")
+    + accepted("R2", "Ann Bo Cy", "2026-05-10")
+    + sighted("R3", "Hoopoe", seen: "2026-05-16", on: "2026-07-01")
+    + sighted("R4", "Hoopoe", seen: "2026-05-17", on: "2026-07-01")
+  with_deadlines(() => {
+    expect_hoopoe(standing_on("2026-05-16", entries), "On the review list", 2, "leaves 2026-05-17")
+    july = standing_on("2026-07-01", entries)
+    expect_hoopoe(july, "No longer reviewed", 3, "left 2026-05-17")
+    expect status(july, "R3") == "in round 1, due 2026-07-15, waiting for Ann, Bo, Cy, Di"
+    expect status(july, "R4") == "unreviewed"
+  })
+}
+
+fn split_at_deadline() -> Text { hoopoe_accepted_by("Ann Bo") + ballot_by("Cy", "reject") }
+
+test "a round that splits at its deadline goes around again from that day" with scenarios {
+  with_deadlines(() => {
+    output = standing_on("2026-05-16", split_at_deadline())
+    expect progress(output)
+      == ["2-1 (missed by Di)", "in round 2, due 2026-05-30, waiting for Ann, Bo, Cy, Di"]
+    late = split_at_deadline() + ballot_by("Di", "accept", "2026-05-16")
+    expect run_command("rules - --on 2026-05-16", input: late) == CommandResult {
+      exit_code: 1,
+      stdout: output,
+      stderr: "bird-rounds: line 5 doesn't count: {unnamed_round}\n",
+    }
+  })
+}
+
+test "an overdue round closes with the ballot that makes a quorum" with scenarios {
+  entries = hoopoe_accepted_by("Ann Bo") + ballot_by("Di", "accept", "2026-05-20")
+  with_deadlines(() => {
+    expect progress(standing_on("2026-05-20", entries)) == ["3-0 (missed by Cy)", "accepted"]
+  })
+}
+
+fn change_of(kind: Str, person: Str, on: Str) -> Text { entry(kind, "\"member\":\"{person}\"", on) }
+
+test "a closed round still names a member who has left and come back" with scenarios {
+  entries = hoopoe_accepted_by("Ann Bo Cy")
+    + change_of("leave", "Di", "2026-05-16")
+    + change_of("join", "DI", "2026-05-17")
+  with_deadlines(() => {
+    expect progress(standing_on("2026-05-17", entries)) == ["3-0 (missed by Di)", "accepted"]
   })
 }

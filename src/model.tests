@@ -1,10 +1,12 @@
 // A slow model of the rules in README.md and NOTES.md, which shares no logic with the library. It
-// looks at every round after every event, and writes down the whole review list for every day.
+// looks at every round after every event and on every day, and writes down each day's review list.
 import time { Date }
 import ./listings { Change }
 import ./refusals { Refusal }
-import ./reports { Ending, Round, Status }
+import ./reports { Ending, Status }
 import ./rules { Tally }
+
+pub data ModelRound { ended: Date, tally: Tally?, ending: Ending, missed_by: List<Int> }
 
 pub data ModelReport {
   species: Int,
@@ -14,7 +16,7 @@ pub data ModelReport {
   status: Status,
   recused: Set<Int> = Set(),
   votes: Map<Int, Bool> = Map(),
-  rounds: List<Round> = [],
+  rounds: List<ModelRound> = [],
   circulation: Int = 0,
   days_waited: Int = 0,  // since it came in, or its latest split or evidence
 }
@@ -90,6 +92,7 @@ pub fn Model.next_day(edit self) {
 
   @today = @tomorrow()
   for edit report in @reports { report.days_waited += 1 }
+  @close_rounds()
 }
 
 pub fn Model.due(self, id: Int) -> Date? {
@@ -113,32 +116,36 @@ pub fn Model.owing(self, id: Int) -> List<Int> {
 
 pub fn Model.close_rounds(edit self) {
   for id in 0..@reports.size {
+    if @reports[id].status != :voting { continue }
     voters = @voters(id)
+    needed = if @is_overdue(id) { @quorum } else { max(voters.size, @quorum) }
+    missed_by = @owing(id)
     edit report = @reports[id]
     report.votes.retain((member, _) => voters.has(member))
-    if report.status != :voting or report.votes.size < max(voters.size, @quorum) { continue }
+    cast = report.votes.size
+    if cast < needed { continue }
 
     (to_accept, to_reject) = @percents[report.circulation]
     report.circulation += 1
-    if report.votes.count((_, is_for) => is_for) * 100 / voters.size >= to_accept {
+    if report.votes.count((_, is_for) => is_for) * 100 / cast >= to_accept {
       report.status = :accepted
-      report.end_round(@today, :accepted)
-    } else if report.votes.count((_, is_for) => not is_for) * 100 / voters.size >= to_reject
+      report.end_round(@today, :accepted, missed_by)
+    } else if report.votes.count((_, is_for) => not is_for) * 100 / cast >= to_reject
         or report.circulation == @percents.size {
       report.status = :rejected
-      report.end_round(@today, :rejected)
+      report.end_round(@today, :rejected, missed_by)
     } else {
-      report.end_round(@today, :split)
+      report.end_round(@today, :split, missed_by)
       report.days_waited = 0
     }
   }
 }
 
-fn ModelReport.end_round(edit self, ended: Date, ending: Ending) {
+fn ModelReport.end_round(edit self, ended: Date, ending: Ending, missed_by: [Int]) {
   accepts = @votes.count((_, is_for) => is_for)
   rejects = @votes.count((_, is_for) => not is_for)
   tally = if ending == :set_aside { none } else { Tally { accepts, rejects } }
-  @rounds.push(Round { ended, tally, ending })
+  @rounds.push(ModelRound { ended, tally, ending, missed_by })
   @votes.clear()
 }
 
@@ -201,7 +208,7 @@ pub fn Model.evidence(edit self, id: Int, observers: [Int]) -> Faults {
   edit report = @reports.get(id) else return [:unknown_report]
   report.observers.extend(observers)
   if report.status == :unreviewed { return [] }
-  if report.votes.size > 0 { report.end_round(@today, :set_aside) }
+  if report.votes.size > 0 { report.end_round(@today, :set_aside, []) }
   report.circulation = 0
   report.days_waited = 0
   report.status = :voting

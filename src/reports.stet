@@ -14,8 +14,12 @@ pub type Status = unreviewed | voting | accepted | rejected
 pub type Ending = accepted | rejected | split | set_aside
 
 // The ballots in a round that was set aside stay secret, since everyone is about to vote again.
-pub data Round { ended: Date, tally: Tally?, ending: Ending }
-  where (tally is none) == (ending is :set_aside)
+pub data Round {
+  ended: Date,
+  tally: Tally?,
+  ending: Ending,
+  missed_by: List<Name>? = none,  // the members who owed a ballot as it closed, if any did
+} where (tally is none) == (ending is :set_aside)
 
 pub type Report {
   pub readonly id: Name,
@@ -50,6 +54,17 @@ pub fn Report.new(
 
 pub fn Report.open_round(self) -> Int? {
   if @status is :voting { @past_rounds.size + 1 } else { none }
+}
+
+pub fn Report.is_overdue(self, voting: Voting, today: Date) -> Bool {
+  voting.is_overdue(@timed_from, today)
+}
+
+// The day on which the open round closes if nothing more happens. That's its first overdue day, if
+// its ballots make a quorum.
+pub fn Report.closing_day(self, voting: Voting) -> Date? {
+  if @status is not :voting or @ballots.size < voting.quorum { return none }
+  (try voting.due(@timed_from)).plus_days(1)
 }
 
 pub fn Report.tally(self) -> Tally {
@@ -129,9 +144,10 @@ pub fn Report.add_evidence(edit self, observers: [Name], today: Date) {
   @observers.extend(observers)
 }
 
-fn Report.record_round(edit self, ended: Date, ending: Ending) {
+fn Report.record_round(edit self, ended: Date, ending: Ending, missed_by: [Name] = []) {
   tally = if ending is :set_aside { none } else { @tally() }
-  @past_rounds.push(Round { ended, tally, ending })
+  missed = if missed_by.is_empty() { none } else { copy missed_by }
+  @past_rounds.push(Round { ended, tally, ending, missed_by: missed })
 }
 
 // Withdraws the open round's ballots from people who are no longer on the panel.
@@ -160,18 +176,20 @@ fn Report.close_if_complete(edit self, panel: [Name], voting: Voting, today: Dat
     identical(self, old self)
   }
 
-  if @ballots.size < voting.quorum or panel.any(member => @is_owed_by(member)) { return }
+  if @ballots.size < voting.quorum { return }
+  if panel.any(member => @is_owed_by(member)) and not @is_overdue(voting, today) { return }
+  missed_by = panel.filter(member => @is_owed_by(member))
   match voting.outcome(@splits, @tally()) {
     :accepted => {
-      @record_round(today, :accepted)
+      @record_round(today, :accepted, missed_by)
       @status = :accepted
     }
     :rejected => {
-      @record_round(today, :rejected)
+      @record_round(today, :rejected, missed_by)
       @status = :rejected
     }
     :split => {
-      @record_round(today, :split)
+      @record_round(today, :split, missed_by)
       @splits += 1
       @timed_from = today
       @ballots.clear()
@@ -179,8 +197,8 @@ fn Report.close_if_complete(edit self, panel: [Name], voting: Voting, today: Dat
   }
 }
 
-// Closes the open round if nobody owes a vote and there's a quorum. Call it whenever the ballots or
-// the panel may have changed.
+// Closes the open round if there's a quorum, and it's overdue or nobody owes a vote. Call it
+// whenever the ballots or the panel may have changed, and on its closing day.
 pub fn Report.settle(edit self, panel: [Name], voting: Voting, today: Date) {
   claim (@status is :unreviewed) == (old @status is :unreviewed)
   claim @observers == old @observers and @recused == old @recused

@@ -38,9 +38,11 @@ pub type Species {
   claim every method { @is_same_species(old self) and @keeps_reports_of(old self) }
   claim every method except [add_report] { @reports.size == old @reports.size }
   // Whatever could change the count is news.
-  claim every method except [begin_day, advance_to] { @has_news or identical(self, old self) }
+  claim every method except [begin_day, pass_days, advance_to] {
+    @has_news or identical(self, old self)
+  }
   // Only the passing of time changes the list.
-  claim every method except [begin_day, advance_to] {
+  claim every method except [begin_day, pass_days, advance_to] {
     @today == old @today and @listing == old @listing
   }
 
@@ -339,7 +341,7 @@ fn Species.begin_day(edit self, day: Date, counting: Counting) {
 
 // The list only changes overnight, so all of one day's sightings are judged alike. A count can only
 // differ after a day with news, or when a year drops out of it, so the other days are skipped.
-pub fn Species.advance_to(edit self, day: Date, counting: Counting) {
+fn Species.pass_days(edit self, day: Date, counting: Counting) {
   require day >= @today
 
   claim @today == day and @keeps_past_of(old self)
@@ -379,6 +381,36 @@ pub fn Species.advance_to(edit self, day: Date, counting: Counting) {
   }
 
   @today = day
+}
+
+// The first day on which a deadline closes a round, if nothing more happens.
+fn Species.next_closing_day(self, voting: Voting) -> Date? {
+  if voting.days is none { return none }
+  @reports.filter_map(report => report.closing_day(voting)).min()
+}
+
+fn Species.close_overdue_rounds(edit self, sitting: Sitting) {
+  for at in 0..@reports.size {
+    if @reports[at].closing_day(sitting.voting) == @today {
+      panel = @panel(at, sitting.members)
+      @reports[at].settle(panel, sitting.voting, @today)
+    }
+  }
+
+  @has_news = true
+}
+
+// Stops on each day that a deadline closes a round, once that day's list is settled. So a verdict
+// counts from the next day, however long it is until the next entry.
+pub fn Species.advance_to(edit self, day: Date, sitting: Sitting, counting: Counting) {
+  require day >= @today
+
+  while @next_closing_day(sitting.voting) is some(closing_day) and closing_day <= day {
+    @pass_days(closing_day, counting)
+    @close_overdue_rounds(sitting)
+  }
+
+  @pass_days(day, counting)
 }
 
 // The rest of this file defines the words that claims use.

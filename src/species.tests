@@ -6,7 +6,7 @@ fn sitting() -> Sitting {
 }
 
 fn new_smew() -> Species { Species.new(name("Smew"), false, date("2020-05-01")) }
-fn Species.go_to(edit self, day: Str) { @advance_to(date(day), sample_rules().counting) }
+fn Species.go_to(edit self, day: Str) { @advance_to(date(day), sitting(), sample_rules().counting) }
 
 fn Species.report(edit self, seen: Str, observers: Str = "Di") -> Int {
   @add_report(name("R{@reports.size}"), date(seen), name_list(observers))

@@ -61,11 +61,11 @@ test "a ballot leaves no trace of its vote, unless its round is decided or split
   var committee = Committee.new(rules, date("2019-01-01"))
   var ballots = List<Cast>()
   for at, entry in entries {
+    committee.advance_to(entry.date)
     if entry.event is :ballot(cast) and committee.report(cast.report) is some(report) {
       ballots.push(Cast { at, report: report.id, past_rounds: report.past_rounds.size })
     }
 
-    committee.advance_to(entry.date)
     committee.apply(entry.event) catch _ {}
   }
 
@@ -80,6 +80,23 @@ test "a ballot leaves no trace of its vote, unless its round is decided or split
 
   turned = history.replay(rules, entries, committee.today).committee
   expect Standing.of(turned) == Standing.of(committee)
+}
+
+test "a deadline has the same effect whether or not the committee stops on its day" (seed: u64) {
+  var rng = random.new(seed)
+  (rules, lines) = random_history([20, 100, 300][rng.below(3)], edit rng)
+  var entries = history.parse(lines.map(line => line.text).join("\n"))
+  entries.sort_by(entry => entry.date)
+
+  var daily = Committee.new(rules, date("2019-12-28"))
+  for entry in entries {
+    for day in daily.today.through(entry.date) { daily.advance_to(day) }
+    daily.apply(entry.event) catch _ {}
+  }
+
+  last_day = try daily.today.plus_days(1002)
+  for day in daily.today.through(last_day) { daily.advance_to(day) }
+  expect Standing.of(history.replay(rules, entries, last_day).committee) == Standing.of(daily)
 }
 
 test "the library example in the README" {

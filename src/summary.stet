@@ -35,7 +35,8 @@ fn report_row(report: ReportStanding) -> List<Text> {
 
 fn round_text(round: Round) -> Text {
   tally = round.tally else return "set aside"
-  "{tally.accepts}-{tally.rejects}"
+  missed = round.missed_by.map(members => " (missed by {with_commas(members)})") else ""
+  "{tally.accepts}-{tally.rejects}{missed}"
 }
 
 fn open_round_text(round: OpenRound) -> Text {

@@ -44,6 +44,11 @@ pub fn Typist.introduce(edit self, plain: Str) -> Name {
 // Notes that a mention has turned out to bring the name in.
 pub fn Typist.adopt(edit self, plain: Str, typed: Name) { @introduced[plain] = typed }
 
+// The spelling that this name was last brought in with.
+pub fn Typist.latest(self, typed: Name) -> Name {
+  @introduced.values().first_where(other => other.key == typed.key) else typed
+}
+
 pub fn Typist.as_introduced(self, plain: Str) -> Name {
   @introduced.get(plain) else panic("the name has been introduced")
 }
