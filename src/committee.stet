@@ -57,11 +57,12 @@ pub type Committee {
 
 pub fn Committee.new(rules: Rules, today: Date) -> Committee {
   claim result.today == today and result.sitting.members == rules.members
+  claim result.sitting.reserves == rules.reserves
   claim result.places.is_empty() and result.began_with(rules, today)
 
   Committee {
     today,
-    sitting: Sitting { members: rules.members, voting: rules.voting },
+    sitting: Sitting { members: rules.members, reserves: rules.reserves, voting: rules.voting },
     counting: rules.counting,
     species: rules.review_list.map(name => Species.new(name, false, today))
       + rules.common_species.map(name => Species.new(name, true, today)),
@@ -141,6 +142,7 @@ pub fn Committee.apply(edit self, event: Event) fails Refusal {
     }
     :join(change) => @add_member(change.member)
     :leave(change) => @remove_member(change.member)
+    :reserve(change) => @add_reserve(change.member)
   }
 }
 
@@ -176,18 +178,29 @@ fn Committee.merge(edit self, places: [Place]) {
 
 fn Committee.add_member(edit self, member: Name) {
   if member.is_among(@sitting.members) { fail Refusal.already_a_member }
-  @sitting.members.push(member)
+
+  // A reserve keeps the spelling that they were introduced with.
+  reserve = @sitting.reserves.find_where(other => other.matches(member))
+  joining = if reserve is some(at) { @sitting.reserves.remove(at) } else { copy member }
+  @sitting.members.push(joining)
   prove every each in @species { each.is_settled(@sitting) } by {
     more_voters_close_nothing(each, @sitting, each, old @sitting)
   }
 }
 
+fn Committee.add_reserve(edit self, person: Name) {
+  if person.is_among(@sitting.members) { fail Refusal.already_a_member }
+  if person.is_among(@sitting.reserves) { fail Refusal.already_a_reserve }
+  @sitting.reserves.push(person)
+}
+
 fn Committee.remove_member(edit self, member: Name) {
-  claim succeeds == member.is_in(old @sitting.members)
+  claim succeeds == member.is_in((old @sitting).people())
   claim if succeeds { @took_departure(member, old self) } else { identical(self, old self) }
 
-  if not member.is_among(@sitting.members) { fail Refusal.not_a_member }
+  if not @sitting.has(member) { fail Refusal.not_a_member }
   @sitting.members.retain(other => not other.matches(member))
+  @sitting.reserves.retain(other => not other.matches(member))
   for edit each in @species { each.settle_all(@sitting) }
 }
 
@@ -222,7 +235,8 @@ pub spec fn Committee.can_take(self, event: Event) -> Bool {
       }
     :different_bird(ruling) => @places.has(ruling.report.key)
     :join(change) => not change.member.is_in(@sitting.members)
-    :leave(change) => change.member.is_in(@sitting.members)
+    :leave(change) => change.member.is_in(@sitting.people())
+    :reserve(change) => not change.member.is_in(@sitting.people())
   }
 }
 
@@ -245,6 +259,10 @@ pub spec fn Committee.took(self, event: Event, earlier: Committee) -> Bool {
       and identical(@places, earlier.places)
       and identical(@species, earlier.species)
     :leave(change) => @took_departure(change.member, earlier)
+    :reserve(change) => @sitting.members == earlier.sitting.members
+      and @sitting.reserves == earlier.sitting.reserves + [change.member]
+      and identical(@places, earlier.places)
+      and identical(@species, earlier.species)
   }
 }
 
@@ -285,6 +303,7 @@ spec fn Committee.took_sighting(self, sighting: Sighting, earlier: Committee) ->
 
 spec fn Committee.took_departure(self, member: Name, earlier: Committee) -> Bool {
   @sitting.members == earlier.sitting.members.filter(other => other.key != member.key)
+    and @sitting.reserves == earlier.sitting.reserves.filter(other => other.key != member.key)
     and identical(@places, earlier.places)
     and @species.size == earlier.species.size
     and every at, was in earlier.species {

@@ -121,3 +121,23 @@ test "a round doesn't wait for a member who has left" {
   expect committee.status("R1") == :accepted
   expect committee.apply(leave("Cy")) fails :not_a_member
 }
+
+fn reserve(person: Str) -> Event { :reserve(Membership { member: name(person) }) }
+
+test "a reserve goes last on the list, and comes off it by leaving or joining" {
+  var committee = committee_with([reserve("Flo"), reserve("Gus"), reserve("Hal"), leave("FLO")])
+  committee.apply(reserve("Flo"))
+  expect committee.sitting.reserves == name_list("Gus Hal Flo")
+  expect committee.apply(reserve("ANN")) fails :already_a_member
+  expect committee.apply(reserve("gus")) fails :already_a_reserve
+  committee.apply(join("HAL"))
+  expect committee.sitting.members == name_list("Ann Bo Cy Hal")
+  expect committee.sitting.reserves == name_list("Gus Flo")
+}
+
+test "a reserve may stand aside from a report that hasn't called them" {
+  var committee = committee_with([reserve("Flo"), sighting("R1", "Di")])
+  committee.apply(:recusal(Recusal { report: name("R1"), member: name("Flo") }))
+  committee.apply(join("Flo"))
+  expect committee.vote("R1", "Flo") fails :recused
+}

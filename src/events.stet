@@ -14,6 +14,7 @@ pub type Event =
   | different_bird(DifferentBird)
   | join(Membership)
   | leave(Membership)
+  | reserve(Membership)
 
 pub Event is Json { tag = :member("type") }
 

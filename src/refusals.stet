@@ -5,6 +5,7 @@ pub table Refusal   | message: Str {
   recused           | "that member has stood aside from that report"
   not_a_member      | "that person isn't on the committee"
   already_a_member  | "that person is already on the committee"
+  already_a_reserve | "that person is already a reserve"
   not_under_review  | "that report needs no review"
   already_decided   | "that report has been decided"
   wrong_round       | "that round isn't the open one"

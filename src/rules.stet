@@ -8,13 +8,14 @@ pub type Percent = Int where 1 <= it <= 100
 pub type Days = Int where 1 <= it <= 1000
 
 pub data Rules {
-  members: List<Name>,  // the committee as the history begins
+  members: List<Name>,        // the committee as the history begins
+  reserves: List<Name> = [],  // in calling order
   voting: Voting,
   review_list: List<Name>,          // the species on it as the history begins
   common_species: List<Name> = [],  // these never need review
   counting: Counting,
 }
-  where names.are_distinct(members), "a member is named twice",
+  where names.are_distinct(members + reserves), "a member is named twice",
     names.are_distinct(review_list + common_species), "a species is named twice"
 
 pub Rules is Json

@@ -37,6 +37,8 @@ fn fault(right: Str, wrong: Str) -> Text {
 
 test "rules that can't work are refused" {
   expect fault(`"Cy"`, `"ann"`) == "a member is named twice"
+  expect fault(`"voting"`, `"reserves": ["Flo", "ANN"], "voting"`) == "a member is named twice"
+  expect fault(`"voting"`, `"reserves": ["Flo", "flo"], "voting"`) == "a member is named twice"
   expect fault("Robin", "SMEW") == "a species is named twice"
   expect fault(`"quorum": 2`, `"quorum": 0`) == "must be at least 1"
   expect fault("60", "50") == "accept_percent and reject_percent must add up to more than 100"

@@ -13,7 +13,11 @@ import ./reports {
 import ./rules { Counting, Voting }
 
 // The committee as it sits today.
-pub data Sitting { members: List<Name>, voting: Voting }
+pub data Sitting { members: List<Name>, reserves: List<Name> = [], voting: Voting }
+
+pub fn Sitting.has(self, person: Name) -> Bool {
+  person.is_among(@members) or person.is_among(@reserves)
+}
 
 pub type Species {
   pub readonly name: Name,
@@ -192,7 +196,7 @@ pub fn Species.recuse(edit self, at: Int, member: Name, sitting: Sitting) {
     @took_recusal(old self, at, member, sitting) and @is_settled(sitting)
   }
 
-  if not member.is_among(sitting.members) { fail Refusal.not_a_member }
+  if not sitting.has(member) { fail Refusal.not_a_member }
   @reports[at].recuse(member)
   spec between = @reports[at]
   @settle_bird(at, sitting)
@@ -514,8 +518,10 @@ pub spec fn Species.is_coming(self, change: Change?, counting: Counting) -> Bool
     and coming.birds == recent_birds(@reports, @birds, tomorrow.year, counting)
 }
 
-// No member is named twice.
-pub spec fn Sitting.is_valid(self) -> Bool { @members.all_distinct(member => member.key) }
+pub spec fn Sitting.people(self) -> [Name] { @members + @reserves }
+
+// Nobody is named twice.
+pub spec fn Sitting.is_valid(self) -> Bool { @people().all_distinct(person => person.key) }
 
 // Whether this person is an observer on any report of this report's bird.
 pub spec fn Species.saw_bird(self, at: Int, person: Name) -> Bool {
@@ -581,7 +587,7 @@ pub spec fn Species.has_people_of(self, earlier: Species, apart_from: Int?) -> B
 }
 
 pub spec fn Species.can_take_recusal(self, at: Int, member: Name, sitting: Sitting) -> Bool {
-  @reports.get(at) is some(report) and report.status is :voting and member.is_in(sitting.members)
+  @reports.get(at) is some(report) and report.status is :voting and member.is_in(sitting.people())
 }
 
 pub spec fn Species.can_take_ballot(
