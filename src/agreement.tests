@@ -13,7 +13,7 @@ import ./rules { Counting, Days, Positive, Rules, Thresholds, Voting }
 import ./standing { OpenRound, ReportStanding, SpeciesStanding, Standing, VotesOwed }
 import ./typing { Typist }
 
-const people = 6
+const people = 7
 
 fn person(number: Int) -> Text { "Zoé-Işık O'P{number}" }
 fn species_name(number: Int) -> Text { "Ross's Red-Tit{number}" }
@@ -35,6 +35,7 @@ fn random_model(edit rng: Rng) -> Model {
     restore_below: rng.below(remove_at + 1),
     counts_unreviewed: rng.below(2) == 0,
     members: [0, 1, 2, 3],
+    reserves: copy [6, 4, 5].first_items(rng.below(4)),
     today: date("2019-12-28"),
   }
 }
@@ -46,6 +47,7 @@ fn rules_of(model: Model, edit typist: Typist) -> Rules {
 
   Rules {
     members: model.members.map(who => typist.introduce(person(who))),
+    reserves: model.reserves.map(who => typist.introduce(person(who))),
     voting: Voting { quorum: model.quorum, rounds, days: model.days.map(days => Days(days)) },
     review_list: [0, 1].map(species => typist.introduce(species_name(species))),
     common_species: [typist.introduce(species_name(2))],
@@ -75,7 +77,7 @@ fn random_event(edit model: Model, edit rng: Rng, edit typist: Typist) -> (Event
   member = typist.mention(person(who))
   id = random_id(model, edit rng)
   report = typist.mention(report_id(id))
-  match rng.below(36) {
+  match rng.below(39) {
     0..=2 => random_sighting(edit model, edit rng, edit typist)
     3 => (:recusal(Recusal { report, member }), model.recusal(id, who))
     4 => {
@@ -89,11 +91,17 @@ fn random_event(edit model: Model, edit rng: Rng, edit typist: Typist) -> (Event
       (:same_bird(SameBird { reports }), model.same_bird(ids))
     }
     7 => (:different_bird(DifferentBird { report }), model.different_bird(id))
-    8 => (:leave(Membership { member }), model.leave(who))
-    9 | 10 => {
+    8 | 9 => (:leave(Membership { member }), model.leave(who))
+    10 | 11 => {
+      is_new = not model.reserves.has(who)
       faults = model.join(who)
-      if faults.is_empty() { typist.adopt(person(who), member) }
+      if faults.is_empty() and is_new { typist.adopt(person(who), member) }
       (:join(Membership { member }), faults)
+    }
+    12 | 13 => {
+      faults = model.reserve(who)
+      if faults.is_empty() { typist.adopt(person(who), member) }
+      (:reserve(Membership { member }), faults)
     }
     else => random_ballot(id, edit model, edit rng, edit typist)
   }
@@ -217,7 +225,7 @@ fn expect_agreement(standing: Standing, model: Model, typist: Typist) {
   }
 
   expect standing.votes_owed
-    == model.members.filter_map(who => expected_votes_owed(who, model, typist))
+    == (model.members + model.reserves).filter_map(who => expected_votes_owed(who, model, typist))
   expect standing.species == model.rare_species().map(each => expected_species(each, model, typist))
 }
 

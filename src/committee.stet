@@ -138,7 +138,7 @@ pub fn Committee.apply(edit self, event: Event) fails Refusal {
     }
     :different_bird(ruling) => {
       at = @place_of(ruling.report)
-      @species[at.species].separate(at.report)
+      @species[at.species].separate(at.report, @sitting)
     }
     :join(change) => @add_member(change.member)
     :leave(change) => @remove_member(change.member)
@@ -183,11 +183,18 @@ fn Committee.add_member(edit self, member: Name) {
   reserve = @sitting.reserves.find_where(other => other.matches(member))
   joining = if reserve is some(at) { @sitting.reserves.remove(at) } else { copy member }
   @sitting.members.push(joining)
+
+  // The new member may take the place of a called reserve. Nothing else would need settling.
+  if not @sitting.reserves.is_empty() {
+    for edit each in @species { each.settle_all(@sitting) }
+  }
+
   prove every each in @species { each.is_settled(@sitting) } by {
     more_voters_close_nothing(each, @sitting, each, old @sitting)
   }
 }
 
+// There's nothing to settle, since the last reserve takes nobody's place.
 fn Committee.add_reserve(edit self, person: Name) {
   if person.is_among(@sitting.members) { fail Refusal.already_a_member }
   if person.is_among(@sitting.reserves) { fail Refusal.already_a_reserve }

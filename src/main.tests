@@ -576,9 +576,11 @@ test "the JSON doesn't give away a ballot in a round that was set aside" with sc
   })
 }
 
-// The tests below give the example's rules a deadline of 14 days.
+// The tests below give the example's rules a deadline of 14 days, and Flo and Gus as reserves.
 fn deadline_rules() -> List<u8> {
-  example_rules.replace(`"quorum": 3`, `"quorum": 3, "days": 14`)
+  example_rules
+    .replace(`"quorum": 3`, `"quorum": 3, "days": 14`)
+    .replace(`"voting"`, `"reserves": ["Flo", "Gus"], "voting"`)
 }
 
 fn with_deadlines(scene: fn()) {
@@ -607,7 +609,7 @@ test "a round is due on its last day, and overdue from the next" with scenarios 
     expect status(due, "R1") == "in round 1, due 2026-05-15, waiting for Cy, Di"
     expect owed(due, "Cy") == "R1, R2"
     overdue = standing_on("2026-05-16", entries)
-    expect status(overdue, "R1") == "in round 1, was due 2026-05-15, waiting for Cy, Di"
+    expect status(overdue, "R1") == "in round 1, was due 2026-05-15, waiting for Cy, Di, Flo, Gus"
     expect owed(overdue, "Cy") == "R1 (overdue), R2"
   })
 }
@@ -713,6 +715,8 @@ test "a round that splits at its deadline goes around again from that day" with 
     output = standing_on("2026-05-16", split_at_deadline())
     expect progress(output)
       == ["2-1 (missed by Di)", "in round 2, due 2026-05-30, waiting for Ann, Bo, Cy, Di"]
+    expect status(standing_on("2026-05-31", split_at_deadline()), "R1")
+      == "in round 2, was due 2026-05-30, waiting for Ann, Bo, Cy, Di, Flo, Gus"
     late = split_at_deadline() + ballot_by("Di", "accept", "2026-05-16")
     expect run_command("rules - --on 2026-05-16", input: late) == CommandResult {
       exit_code: 1,
@@ -737,5 +741,112 @@ test "a closed round still names a member who has left and come back" with scena
     + change_of("join", "DI", "2026-05-17")
   with_deadlines(() => {
     expect progress(standing_on("2026-05-17", entries)) == ["3-0 (missed by Di)", "accepted"]
+  })
+}
+
+// What the command says on standard error, when it refuses some of these entries.
+fn refusals(entries: Str) -> Text {
+  ran = run_command("rules -", input: entries)
+  expect ran.exit_code == 1
+  ran.stderr.replace("bird-rounds: ", "")
+}
+
+test "a round with enough members calls the reserves only once it's overdue" with scenarios {
+  entries = hoopoe_accepted_by("Ann Bo")
+  with_deadlines(() => {
+    for round in ["", `,"round":2`] {
+      expect refusals(entries + ballot_by("Gus", "accept", "2026-05-15", round))
+        == "line 4 doesn't count: that reserve isn't called to this round\n"
+    }
+
+    overdue = standing_on("2026-05-16", entries)
+    for person in ["Cy", "Di", "Flo", "Gus"] { expect owed(overdue, person) == "R1 (overdue)" }
+    decided = standing_on("2026-05-20", entries + ballot_by("Gus", "accept", "2026-05-20"))
+    expect progress(decided) == ["3-0 (missed by Cy, Di)", "accepted"]
+  })
+}
+
+// R2 is a Hoopoe that these people saw, and is ruled to be R1's bird.
+fn twitch(observers: Str = "Ann Bo") -> Text {
+  sighted("R1", "Hoopoe")
+    + sighted("R2", "Hoopoe", observers.replace(" ", `","`))
+    + one_bird("2026-05-02")
+}
+
+fn stands_aside(person: Str) -> Text {
+  entry("recusal", "\"report\":\"R1\",\"member\":\"{person}\"", "2026-05-03")
+}
+
+fn expect_waiting(entries: Str, on_first: Str, on_second: Str) {
+  output = run_command("rules -", input: entries).stdout
+  expect status(output, "R1") == "in round 1, due 2026-05-15, waiting for {on_first}"
+  expect status(output, "R2") == "in round 1, due 2026-05-15, waiting for {on_second}"
+}
+
+test "a round that's short of members calls the first free reserves" with scenarios {
+  with_deadlines(() => {
+    expect_waiting(twitch(), "Cy, Di, Flo", "Cy, Di, Flo")
+    expect progress(standing_on("2026-05-03", twitch() + accepted("R1", "Cy Di Flo", "2026-05-03")))
+      == ["3-0", "accepted"]
+    expect_waiting(twitch() + stands_aside("Flo"), "Cy, Di, Gus", "Cy, Di, Flo")
+    expect_waiting(twitch("Ann Bo Flo"), "Cy, Di, Gus", "Cy, Di, Gus")
+    too_few = twitch("Ann Bo Cy") + stands_aside("Gus")
+    expect_waiting(too_few, "Di, Flo (too few voters for a quorum)", "Di, Flo, Gus")
+  })
+}
+
+test "reserves work without deadlines" with scenarios {
+  with_example_rules(() => {
+    change_rules(`"voting"`, `"reserves": ["Flo", "Gus"], "voting"`)
+    output = standing_on("2030-01-01", twitch())
+    expect status(output, "R1") == "in round 1, waiting for Cy, Di, Flo"
+  })
+}
+
+test "a reserve who isn't free, or has no open round, is refused as a member is" with scenarios {
+  (entries, reason) = each(
+    (twitch("Ann Gus"), "nobody votes on their own sighting"),
+    (twitch() + stands_aside("Gus"), "that member has stood aside from that report"),
+    (hoopoe_accepted_by("Ann Bo Cy Di"), "that report has been decided"),
+    (sighted("R1", "Robin"), "that report needs no review"),
+  )
+  with_deadlines(() => {
+    expect refusals(entries + ballot_by("Gus", "accept")).ends_with("count: {reason}\n")
+  })
+}
+
+test "a reserve loses their ballot to a new member, but not by joining" with scenarios {
+  (joining, ballots, waiting_for) = each(("Hal", 1, "Di, Hal"), ("Flo", 2, "Di"))
+  entries =
+    twitch() + accepted("R1", "Cy Flo", "2026-05-03") + change_of("join", joining, "2026-05-04")
+  with_deadlines(() => {
+    expect status(standing_on("2026-05-04", entries), "R1")
+      == "in round 1, due 2026-05-15, waiting for {waiting_for}"
+    expect json_field(standing_on("2026-05-04", entries, "--json"), "open_round")
+      .contains("\"ballots\":{ballots},")
+  })
+}
+
+test "a reserve loses their ballot for good when a ruling frees the members" with scenarios {
+  leaving = each("R1", "R2")
+  entries = twitch()
+    + accepted("R1", "Cy Flo", "2026-05-03")
+    + entry("different_bird", "\"report\":\"{leaving}\"", "2026-05-04")
+  with_deadlines(() => {
+    expect_waiting(entries, "Ann, Bo, Di", "Cy, Di, Flo")
+    expect_waiting(entries + one_bird("2026-05-05"), "Di, Flo", "Cy, Di, Flo")
+  })
+}
+
+test "a reserve who leaves and comes back is called last" with scenarios {
+  var entries = twitch() + change_of("leave", "Flo", "2026-05-03")
+  for person in ["Flo", "ANN", "Gus"] { entries += change_of("reserve", person, "2026-05-03") }
+  with_deadlines(() => {
+    expect refusals(entries)
+      == "line 6 doesn't count: that person is already on the committee\n"
+        + "line 7 doesn't count: that person is already a reserve\n"
+    expect_waiting(entries, "Cy, Di, Gus", "Cy, Di, Gus")
+    change_rules(`"voting"`, `"reserves": ["Flo", "ANN"], "voting"`)
+    expect run_command("rules -", input: entries) == failure("rules: a member is named twice")
   })
 }

@@ -32,6 +32,7 @@ pub data Model {
   restore_below: Int,
   counts_unreviewed: Bool,
   members: List<Int>,
+  reserves: List<Int>,
   today: Date,
   species: List<Int> = [0, 1, 2],  // in the order that they were first named
   reports: List<ModelReport> = [],
@@ -103,10 +104,18 @@ pub fn Model.is_overdue(self, id: Int) -> Bool {
   @days is some(days) and @reports[id].days_waited > days
 }
 
+fn Model.is_free(self, id: Int, person: Int) -> Bool {
+  not @reports[id].recused.has(person)
+    and @reports[id].same_as.all(other => not @reports[other].observers.has(person))
+}
+
 pub fn Model.voters(self, id: Int) -> List<Int> {
-  @members
-    .filter(member => not @reports[id].recused.has(member))
-    .filter(member => @reports[id].same_as.all(other => not @reports[other].observers.has(member)))
+  var voters = @members.filter(member => @is_free(id, member))
+  for reserve in @reserves {
+    if @is_free(id, reserve) and (voters.size < @quorum or @is_overdue(id)) { voters.push(reserve) }
+  }
+
+  voters
 }
 
 pub fn Model.owing(self, id: Int) -> List<Int> {
@@ -119,7 +128,7 @@ pub fn Model.close_rounds(edit self) {
     if @reports[id].status != :voting { continue }
     voters = @voters(id)
     needed = if @is_overdue(id) { @quorum } else { max(voters.size, @quorum) }
-    missed_by = @owing(id)
+    missed_by = @owing(id).filter(person => @members.has(person))
     edit report = @reports[id]
     report.votes.retain((member, _) => voters.has(member))
     cast = report.votes.size
@@ -178,7 +187,7 @@ fn Model.round_faults(self, id: Int, member: Int) -> Faults {
     :accepted | :rejected => [:already_decided]
   }
 
-  if not @members.has(member) { faults.push(:not_a_member) }
+  if not @members.has(member) and not @reserves.has(member) { faults.push(:not_a_member) }
   faults
 }
 
@@ -190,6 +199,9 @@ pub fn Model.ballot(edit self, id: Int, member: Int, is_for: Bool, round: Int?) 
   }
 
   if report.recused.has(member) { faults.push(:recused) }
+
+  // This is the only reason that such a reserve is given.
+  if faults.is_empty() and not @voters(id).has(member) { return [:not_called] }
   if round is some(number) and number != report.rounds.size + 1 { faults.push(:wrong_round) }
   split_days = report.rounds.filter(past => past.ending == :split).map(past => past.ended)
   if round is none and split_days.has(@today) { faults.push(:round_not_named) }
@@ -233,11 +245,20 @@ pub fn Model.different_bird(edit self, id: Int) -> Faults {
 pub fn Model.join(edit self, member: Int) -> Faults {
   if @members.has(member) { return [:already_a_member] }
   @members.push(member)
+  @reserves.retain(reserve => reserve != member)
+  []
+}
+
+pub fn Model.reserve(edit self, person: Int) -> Faults {
+  if @members.has(person) { return [:already_a_member] }
+  if @reserves.has(person) { return [:already_a_reserve] }
+  @reserves.push(person)
   []
 }
 
 pub fn Model.leave(edit self, member: Int) -> Faults {
-  at = @members.find(member) else return [:not_a_member]
-  @members.remove(at)
+  edit list = if @reserves.has(member) { @reserves } else { @members }
+  at = list.find(member) else return [:not_a_member]
+  list.remove(at)
   []
 }

@@ -8,6 +8,7 @@ pub table Refusal   | message: Str {
   already_a_reserve | "that person is already a reserve"
   not_under_review  | "that report needs no review"
   already_decided   | "that report has been decided"
+  not_called        | "that reserve isn't called to this round"
   wrong_round       | "that round isn't the open one"
   round_not_named   | "a round was split that day, so the ballot must name its round"
   unknown_report    | "no such report has been received"

@@ -1,7 +1,4 @@
 // One report, and its rounds of voting.
-//
-// Where a method takes a `panel`, that's the sitting members who have no conflict through another
-// report. A report knows its own observers, and keeps them out itself.
 part proofs/reports
 
 import time { Date }
@@ -20,6 +17,10 @@ pub data Round {
   ending: Ending,
   missed_by: List<Name>? = none,  // the members who owed a ballot as it closed, if any did
 } where (tally is none) == (ending is :set_aside)
+
+// The members and reserves who have no conflict through another report. A report knows its own
+// observers, and keeps them out itself.
+pub data Panel { members: List<Name>, reserves: List<Name> = [] }
 
 pub type Report {
   pub readonly id: Name,
@@ -81,6 +82,23 @@ pub fn Report.may_vote(self, member: Name) -> Bool {
 
 pub fn Report.is_owed_by(self, member: Name) -> Bool {
   @status is :voting and @may_vote(member) and not @ballots.has(member.key)
+}
+
+// The first free reserves, just enough for a quorum, or all of them once the round is overdue.
+pub fn Report.called(self, panel: Panel, voting: Voting, today: Date) -> List<Name> {
+  var free = panel.reserves.filter(reserve => @may_vote(reserve))
+  if free.is_empty() or @is_overdue(voting, today) { return free }
+  short_by = voting.quorum - panel.members.count(member => @may_vote(member))
+  free.truncate(max(short_by, 0))
+  free
+}
+
+// Whether this is a free reserve whom the open round hasn't called.
+pub fn Report.is_uncalled(self, person: Name, panel: Panel, voting: Voting, today: Date) -> Bool {
+  @status is :voting
+    and person.is_among(panel.reserves)
+    and @may_vote(person)
+    and not person.is_among(@called(panel, voting, today))
 }
 
 fn Report.check_open(self) {
@@ -150,17 +168,25 @@ fn Report.record_round(edit self, ended: Date, ending: Ending, missed_by: [Name]
   @past_rounds.push(Round { ended, tally, ending, missed_by: missed })
 }
 
-// Withdraws the open round's ballots from people who are no longer on the panel.
-fn Report.keep_ballots_of(edit self, panel: [Name]) {
+// Withdraws the open round's ballots from everyone but these members and reserves.
+fn Report.keep_ballots_of(edit self, members: [Name], called: [Name]) {
   require @status is :voting
 
-  @ballots.retain((key, _) => panel.any(member => member.key == key))
+  @ballots.retain((key, _) => {
+    members.any(member => member.key == key) or called.any(reserve => reserve.key == key)
+  })
 }
 
-fn Report.close_if_complete(edit self, panel: [Name], voting: Voting, today: Date) {
+fn Report.close_if_complete(
+  edit self,
+  members: [Name],
+  called: [Name],
+  voting: Voting,
+  today: Date,
+) {
   require @status is :voting
 
-  spec can_close = (old @ballots).size >= voting.quorum and every member in panel {
+  spec can_close = (old @ballots).size >= voting.quorum and every member in members {
     (old @ballots).has(member.key)
       or member.is_among(old @observers)
       or member.is_among(old @recused)
@@ -177,8 +203,9 @@ fn Report.close_if_complete(edit self, panel: [Name], voting: Voting, today: Dat
   }
 
   if @ballots.size < voting.quorum { return }
-  if panel.any(member => @is_owed_by(member)) and not @is_overdue(voting, today) { return }
-  missed_by = panel.filter(member => @is_owed_by(member))
+  is_waiting = members.any(member => @is_owed_by(member)) or called.any(each => @is_owed_by(each))
+  if is_waiting and not @is_overdue(voting, today) { return }
+  missed_by = members.filter(member => @is_owed_by(member))
   match voting.outcome(@splits, @tally()) {
     :accepted => {
       @record_round(today, :accepted, missed_by)
@@ -199,32 +226,33 @@ fn Report.close_if_complete(edit self, panel: [Name], voting: Voting, today: Dat
 
 // Closes the open round if there's a quorum, and it's overdue or nobody owes a vote. Call it
 // whenever the ballots or the panel may have changed, and on its closing day.
-pub fn Report.settle(edit self, panel: [Name], voting: Voting, today: Date) {
+pub fn Report.settle(edit self, panel: Panel, voting: Voting, today: Date) {
   claim (@status is :unreviewed) == (old @status is :unreviewed)
   claim @observers == old @observers and @recused == old @recused
-  claim if panel.all_distinct(member => member.key) {
-    @follows(old self, SpecMap.of(old @ballots), @voters(panel), voting, today)
+  claim if panel.members.all_distinct(member => member.key) {
+    @follows(old self, SpecMap.of(old @ballots), @voters(panel.members), voting, today)
   }
 
   if @status is not :voting { return }
-  @keep_ballots_of(panel)
-  spec voters = @voters(panel)
+  called = @called(panel, voting, today)
+  @keep_ballots_of(panel.members, called)
+  spec voters = @voters(panel.members)
   spec cast = SpecMap.of(old @ballots)
   spec kept = SpecMap.of(@ballots)
-  proof if panel.all_distinct(member => member.key) {
+  proof if panel.members.all_distinct(member => member.key) {
     prove @holds(cast, voters)
     count_by_voters(kept, voters)
     prove every voter in voters { kept.get(voter.key) == cast.get(voter.key) }
     prove @tally().accepts == votes(:accept, cast, voters)
     prove @tally().rejects == votes(:reject, cast, voters)
-    prove (every voter in voters { cast.has(voter.key) }) == every member in panel {
+    prove (every voter in voters { cast.has(voter.key) }) == every member in panel.members {
       @ballots.has(member.key) or member.is_among(@observers) or member.is_among(@recused)
     }
 
     prove if every voter in voters { cast.has(voter.key) } { @ballots.size == voters.size }
   }
 
-  @close_if_complete(panel, voting, today)
+  @close_if_complete(panel.members, called, voting, today)
 }
 
 // It's the same sighting, its closed rounds stand, and no observer or recusal is forgotten.

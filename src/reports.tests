@@ -5,7 +5,7 @@ fn report_by(observers: Str) -> Report {
 }
 
 fn Report.settle_with(edit self, panel: Str) {
-  @settle(name_list(panel), sample_rules().voting, date("2020-02-01"))
+  @settle(Panel { members: name_list(panel) }, sample_rules().voting, date("2020-02-01"))
 }
 
 fn Report.vote(edit self, members: Str, vote: Vote, round: Int? = none) {

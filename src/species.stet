@@ -7,7 +7,7 @@ import ./listings { Change, Listing }
 import ./names { Name }
 import ./refusals { Refusal }
 import ./reports {
-  Ballots, Report, Vote, empty_round_stays, only_voters_matter, settled_report_can_stay,
+  Ballots, Panel, Report, Vote, empty_round_stays, only_voters_matter, settled_report_can_stay,
   stays_settled,
 }
 import ./rules { Counting, Voting }
@@ -87,18 +87,26 @@ pub fn Species.add_report(edit self, id: Name, seen: Date, observers: [Name]) ->
   @reports.size - 1
 }
 
-// Lists the members who aren't an observer on any report of this report's bird.
-pub fn Species.panel(self, at: Int, members: [Name]) -> List<Name> {
-  claim result == @impartial(at, members)
+// The members and reserves who aren't an observer on any report of this report's bird.
+pub fn Species.panel(self, at: Int, sitting: Sitting) -> Panel {
+  claim result.members == @impartial(at, sitting.members)
+  claim result.reserves == @impartial(at, sitting.reserves)
 
   same_bird = @birds.reports_with(at)
-  prove every member in members {
-    @saw_bird(at, member) == same_bird.any(other => member.is_among(@reports[other].observers))
+  prove every person: Name {
+    @saw_bird(at, person) == same_bird.any(other => person.is_among(@reports[other].observers))
   } by {
     prove every other in 0..@reports.size { same_bird.has(other) == @birds.are_same(at, other) }
   }
 
-  members.filter(member => not same_bird.any(other => member.is_among(@reports[other].observers)))
+  Panel {
+    members: @without_observers(sitting.members, same_bird),
+    reserves: @without_observers(sitting.reserves, same_bird),
+  }
+}
+
+fn Species.without_observers(self, people: [Name], reports: [Int]) -> List<Name> {
+  people.filter(person => not reports.any(other => person.is_among(@reports[other].observers)))
 }
 
 // Settles every report of this report's bird, since they share a panel.
@@ -112,7 +120,7 @@ fn Species.settle_bird(edit self, at: Int, sitting: Sitting) {
     }
   }
 
-  panel = @panel(at, sitting.members)
+  panel = @panel(at, sitting)
   same_bird = @birds.reports_with(at)
   for done, other in same_bird {
     invariant @has_conflicts_of(old self)
@@ -122,7 +130,7 @@ fn Species.settle_bird(edit self, at: Int, sitting: Sitting) {
           or @reports[index].follows(
             earlier,
             SpecMap.of(earlier.ballots),
-            earlier.voters(panel),
+            earlier.voters(panel.members),
             sitting.voting,
             @today,
           )
@@ -134,14 +142,14 @@ fn Species.settle_bird(edit self, at: Int, sitting: Sitting) {
     @reports[other].settle(panel, sitting.voting, @today)
   }
 
-  prove every other in same_bird { @impartial(other, sitting.members) == panel } by {
+  prove every other in same_bird { @impartial(other, sitting.members) == panel.members } by {
     same_panel(self, other, old self, at, sitting.members)
   }
 
   @has_news = true
 }
 
-// Call this when the members have changed.
+// Call this when the members or the reserves have changed.
 pub fn Species.settle_all(edit self, sitting: Sitting) {
   claim @has_conflicts_of(old self)
   claim if sitting.is_valid() {
@@ -180,8 +188,13 @@ pub fn Species.cast(edit self, at: Int, member: Name, vote: Vote, round: Int?, s
     @took_ballot(old self, at, member, vote, sitting) and @is_settled(sitting)
   }
 
-  if not member.is_among(sitting.members) { fail Refusal.not_a_member }
-  if not member.is_among(@panel(at, sitting.members)) { fail Refusal.own_sighting }
+  if not sitting.has(member) { fail Refusal.not_a_member }
+  panel = @panel(at, sitting)
+  if not member.is_among(panel.members) and not member.is_among(panel.reserves) {
+    fail Refusal.own_sighting
+  }
+
+  if @reports[at].is_uncalled(member, panel, sitting.voting, @today) { fail Refusal.not_called }
   @reports[at].cast(member, vote, round, @today)
   spec between = @reports[at]
   @settle_bird(at, sitting)
@@ -236,19 +249,19 @@ pub fn Species.merge(edit self, reports: [Int], sitting: Sitting) {
   proof untouched_reports_follow(self, old self, sitting)
 }
 
-// There's nothing to settle, since this can only add to the members who owe a vote.
-pub fn Species.separate(edit self, at: Int) {
-  claim identical(@reports, old @reports) and @birds.has_separated(old @birds, at)
-  claim every sitting: Sitting {
-    if (old self).is_settled(sitting) { @is_settled(sitting) }
-  }
+// This frees people to vote, on either side, which can take the place of a called reserve.
+pub fn Species.separate(edit self, at: Int, sitting: Sitting) {
+  claim @birds.has_separated(old @birds, at)
+  claim if (old self).is_settled(sitting) { @is_settled(sitting) }
 
+  // Without reserves it can only add to the members who owe a vote, so there's nothing to settle.
+  same_bird = if sitting.reserves.is_empty() { List<Int>() } else { @birds.reports_with(at) }
+  left_behind = same_bird.first_where(other => other != at)
   @birds.separate(at)
   @has_news = true
-  prove every sitting: Sitting {
-    if (old self).is_settled(sitting) { @is_settled(sitting) }
-  } by {
-    more_voters_close_nothing(self, sitting, old self, sitting)
+  if left_behind is some(other) {
+    @settle_bird(at, sitting)
+    @settle_bird(other, sitting)
   }
 }
 
@@ -396,7 +409,7 @@ fn Species.next_closing_day(self, voting: Voting) -> Date? {
 fn Species.close_overdue_rounds(edit self, sitting: Sitting) {
   for at in 0..@reports.size {
     if @reports[at].closing_day(sitting.voting) == @today {
-      panel = @panel(at, sitting.members)
+      panel = @panel(at, sitting)
       @reports[at].settle(panel, sitting.voting, @today)
     }
   }

@@ -11,7 +11,7 @@ import ./species { Sitting, Species, recent_birds }
 pub data Standing {
   day: Date,
   reports: List<ReportStanding>,   // in the order that they were received
-  votes_owed: List<VotesOwed>,     // only the members who owe any
+  votes_owed: List<VotesOwed>,     // only the people who owe any
   species: List<SpeciesStanding>,  // all but the common ones
 }
 
@@ -54,10 +54,10 @@ pub fn Standing.of(committee: Committee) -> Standing {
     result.reports[row].shows(committee.species[at.species], at.report, committee.sitting)
   }
 
-  // The table of votes owed has every member who owes one, with just the reports that wait for
+  // The table of votes owed has everyone who owes one, with just the reports that wait for
   // them.
   claim result.votes_owed.map(owed => owed.member)
-    == committee.sitting.members.filter(member => waiting_for(member, result.reports).size > 0)
+    == committee.sitting.people().filter(member => waiting_for(member, result.reports).size > 0)
   claim every owed in result.votes_owed { owed.reports == waiting_for(owed.member, result.reports) }
 
   spec rare = committee.species.filter(each => not each.is_common)
@@ -68,9 +68,10 @@ pub fn Standing.of(committee: Committee) -> Standing {
     report_standing(committee.species[at.species], at.report, committee.sitting)
   })
 
+  people = committee.sitting.members + committee.sitting.reserves
   Standing {
     day: committee.today,
-    votes_owed: committee.sitting.members.filter_map(member => votes_owed(member, reports)),
+    votes_owed: people.filter_map(member => votes_owed(member, reports)),
     reports,
     species: committee.species.filter_map(each => species_standing(each, committee.counting)),
   }
@@ -104,7 +105,9 @@ fn open_round(species: Species, at: Int, sitting: Sitting) -> OpenRound? {
   report = species.reports[at]
   number = try report.open_round()
   ballots = report.ballots.size
-  owed_by = species.panel(at, sitting.members).filter(member => report.is_owed_by(member))
+  panel = species.panel(at, sitting)
+  called = report.called(panel, sitting.voting, species.today)
+  owed_by = (panel.members + called).filter(person => report.is_owed_by(person))
   proof voters_have_voted_or_owe(report, species.impartial(at, sitting.members), sitting.voting)
   due = sitting.voting.due(report.timed_from)
   OpenRound {
