@@ -5,7 +5,10 @@ import ./names { Name }
 import ./refusals { Refusal }
 import ./reports { Report }
 import ./rules { Counting, Rules }
-import ./species { Sitting, Species, more_voters_close_nothing, rounds_do_no_harm }
+import ./species {
+  Sitting, Species, last_reserve_closes_nothing, more_members_close_nothing, no_time_yet,
+  rounds_do_no_harm, time_does_no_harm,
+}
 
 // Where a report is kept: its species' position, and its own among that species' reports.
 pub data Place { species: Int, report: Int }
@@ -83,7 +86,9 @@ pub fn Committee.advance_to(edit self, day: Date) fails Refusal {
   claim if succeeds { @today == day }
   claim @species.size == old @species.size
   claim every at, each in @species { each.keeps_past_of((old @species)[at]) }
-  claim every each in @species { each.follows_counts_after(old @today, @counting) }
+  claim every at, earlier in old @species {
+    @species[at].follows_counts_since(earlier, @sitting.voting, @counting)
+  }
 
   // No day begins with a species off the list on the strength of one bird counted twice, or of an
   // acceptance that no longer stands.
@@ -91,10 +96,24 @@ pub fn Committee.advance_to(edit self, day: Date) fails Refusal {
     every each in @species { each.has_birds_if_unlisted(@counting) }
   }
 
-  // Time alone does nothing to a report.
+  // Time alone does nothing to a report, but to close its round on its first overdue day.
   claim @sitting == old @sitting and identical(@places, old @places)
+  claim every at, earlier in old @species { @species[at].has_waited(earlier, @sitting) }
   claim every at, earlier in old @species {
-    identical(@species[at].reports, earlier.reports) and @species[at].birds == earlier.birds
+    @sitting.voting.days is not none or identical(@species[at].reports, earlier.reports)
+  }
+
+  // A verdict that it brings is fair, and it undoes none.
+  claim every at, was in old @species {
+    @species[at].decided_fairly(was, @sitting) and @species[at].keeps_verdicts_of(was)
+  } by {
+    time_does_no_harm(@species[at], was, @sitting)
+  }
+
+  prove every each in @species {
+    each.has_waited(each, @sitting) and each.follows_counts_since(each, @sitting.voting, @counting)
+  } by {
+    no_time_yet(each, @sitting, @counting)
   }
 
   if day < @today { fail :day_has_passed }
@@ -177,20 +196,27 @@ fn Committee.merge(edit self, places: [Place]) {
 }
 
 fn Committee.add_member(edit self, member: Name) {
+  claim succeeds == not member.is_in(old @sitting.members)
+  claim if succeeds { @took_joining(member, old self) } else { identical(self, old self) }
+
   if member.is_among(@sitting.members) { fail Refusal.already_a_member }
 
   // A reserve keeps the spelling that they were introduced with.
-  reserve = @sitting.reserves.find_where(other => other.matches(member))
-  joining = if reserve is some(at) { @sitting.reserves.remove(at) } else { copy member }
-  @sitting.members.push(joining)
+  @sitting.members.push(@sitting.reserves.first_where(other => other.matches(member)) else member)
+  @sitting.reserves.retain(other => not other.matches(member))
+  prove @sitting.is_valid()
 
   // The new member may take the place of a called reserve. Nothing else would need settling.
   if not @sitting.reserves.is_empty() {
     for edit each in @species { each.settle_all(@sitting) }
   }
 
-  prove every each in @species { each.is_settled(@sitting) } by {
-    more_voters_close_nothing(each, @sitting, each, old @sitting)
+  proof if @sitting.reserves.is_empty() {
+    prove every each in @species {
+      each.is_settled(@sitting) and each.rounds_follow(each, @sitting, apart_from: none)
+    } by {
+      more_members_close_nothing(each, @sitting, each, old @sitting)
+    }
   }
 }
 
@@ -199,6 +225,9 @@ fn Committee.add_reserve(edit self, person: Name) {
   if person.is_among(@sitting.members) { fail Refusal.already_a_member }
   if person.is_among(@sitting.reserves) { fail Refusal.already_a_reserve }
   @sitting.reserves.push(person)
+  prove every each in @species { each.is_settled(@sitting) } by {
+    last_reserve_closes_nothing(each, @sitting, old @sitting, person)
+  }
 }
 
 fn Committee.remove_member(edit self, member: Name) {
@@ -260,11 +289,8 @@ pub spec fn Committee.took(self, event: Event, earlier: Committee) -> Bool {
     :same_bird(ruling) => @only_change(ruling.reports[0], earlier) is some((now, was, _))
       and now.took_merger(was, earlier.positions(ruling.reports), @sitting)
     :different_bird(ruling) => @only_change(ruling.report, earlier) is some((now, was, at))
-      and identical(now.reports, was.reports)
-      and now.birds.has_separated(was.birds, at)
-    :join(change) => @sitting.members == earlier.sitting.members + [change.member]
-      and identical(@places, earlier.places)
-      and identical(@species, earlier.species)
+      and now.took_separation(was, at, @sitting)
+    :join(change) => @took_joining(change.member, earlier)
     :leave(change) => @took_departure(change.member, earlier)
     :reserve(change) => @sitting.members == earlier.sitting.members
       and @sitting.reserves == earlier.sitting.reserves + [change.member]
@@ -308,10 +334,23 @@ spec fn Committee.took_sighting(self, sighting: Sighting, earlier: Committee) ->
     and @sitting == earlier.sitting
 }
 
+spec fn Committee.took_joining(self, member: Name, earlier: Committee) -> Bool {
+  joining = earlier.sitting.reserves.first_where(other => other.key == member.key) else member
+  @sitting.members == earlier.sitting.members + [joining]
+    and @sitting.reserves == earlier.sitting.reserves.filter(other => other.key != member.key)
+    and @has_settled_all(earlier)
+    and if @sitting.reserves.is_empty() { identical(@species, earlier.species) }
+}
+
 spec fn Committee.took_departure(self, member: Name, earlier: Committee) -> Bool {
   @sitting.members == earlier.sitting.members.filter(other => other.key != member.key)
     and @sitting.reserves == earlier.sitting.reserves.filter(other => other.key != member.key)
-    and identical(@places, earlier.places)
+    and @has_settled_all(earlier)
+}
+
+// Each round has gone by its rules with today's people, and nothing else has happened to a report.
+spec fn Committee.has_settled_all(self, earlier: Committee) -> Bool {
+  identical(@places, earlier.places)
     and @species.size == earlier.species.size
     and every at, was in earlier.species {
       @species[at].has_conflicts_of(was)
@@ -320,7 +359,7 @@ spec fn Committee.took_departure(self, member: Name, earlier: Committee) -> Bool
 }
 
 // Whatever has happened, no open round has a ballot from somebody who saw the bird, or who has left
-// the committee.
+// the committee, or from a reserve unless it's short of members or overdue.
 pub proof fn open_ballots_are_clean(committee: Committee) {
   claim every each in committee.species {
     every at, report in each.reports {

@@ -78,6 +78,15 @@ pub spec fn Name.is_in(self, names: [Name]) -> Bool {
   any name in names { name.key == @key }
 }
 
+// Nobody is named twice, in one list or across the two.
+pub spec fn are_apart(first: [Name], second: [Name]) -> Bool {
+  claim result == (first + second).all_distinct(name => name.key)
+
+  first.all_distinct(name => name.key)
+    and second.all_distinct(name => name.key)
+    and every name in first { not name.is_in(second) }
+}
+
 pub fn are_distinct(names: [Name]) -> Bool {
   claim result == names.all_distinct(name => name.key)
 

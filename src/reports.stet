@@ -2,7 +2,7 @@
 part proofs/reports
 
 import time { Date }
-import ./names { Name }
+import ./names { Name, are_apart }
 import ./refusals { Refusal }
 import ./rules { Tally, Voting }
 
@@ -64,6 +64,10 @@ pub fn Report.is_overdue(self, voting: Voting, today: Date) -> Bool {
 // The day on which the open round closes if nothing more happens. That's its first overdue day, if
 // its ballots make a quorum.
 pub fn Report.closing_day(self, voting: Voting) -> Date? {
+  claim every day: Date {
+    (result is some(first) and first <= day) == @closes_by(day, voting)
+  }
+
   if @status is not :voting or @ballots.size < voting.quorum { return none }
   (try voting.due(@timed_from)).plus_days(1)
 }
@@ -86,6 +90,9 @@ pub fn Report.is_owed_by(self, member: Name) -> Bool {
 
 // The first free reserves, just enough for a quorum, or all of them once the round is overdue.
 pub fn Report.called(self, panel: Panel, voting: Voting, today: Date) -> List<Name> {
+  claim result
+    == @eligible(panel.members, panel.reserves).called(voting, @is_overdue(voting, today))
+
   var free = panel.reserves.filter(reserve => @may_vote(reserve))
   if free.is_empty() or @is_overdue(voting, today) { return free }
   short_by = voting.quorum - panel.members.count(member => @may_vote(member))
@@ -93,12 +100,9 @@ pub fn Report.called(self, panel: Panel, voting: Voting, today: Date) -> List<Na
   free
 }
 
-// Whether this is a free reserve whom the open round hasn't called.
-pub fn Report.is_uncalled(self, person: Name, panel: Panel, voting: Voting, today: Date) -> Bool {
-  @status is :voting
-    and person.is_among(panel.reserves)
-    and @may_vote(person)
-    and not person.is_among(@called(panel, voting, today))
+// Whether this reserve on the panel is free, but the open round hasn't called them.
+pub fn Report.is_uncalled(self, reserve: Name, panel: Panel, voting: Voting, today: Date) -> Bool {
+  @status is :voting and @may_vote(reserve) and not reserve.is_among(@called(panel, voting, today))
 }
 
 fn Report.check_open(self) {
@@ -172,6 +176,9 @@ fn Report.record_round(edit self, ended: Date, ending: Ending, missed_by: [Name]
 fn Report.keep_ballots_of(edit self, members: [Name], called: [Name]) {
   require @status is :voting
 
+  claim @holds(SpecMap.of(old @ballots), members + called)
+  claim identical(self, Report { ..old self, ballots: @ballots })
+
   @ballots.retain((key, _) => {
     members.any(member => member.key == key) or called.any(reserve => reserve.key == key)
   })
@@ -186,12 +193,7 @@ fn Report.close_if_complete(
 ) {
   require @status is :voting
 
-  spec can_close = (old @ballots).size >= voting.quorum and every member in members {
-    (old @ballots).has(member.key)
-      or member.is_among(old @observers)
-      or member.is_among(old @recused)
-  }
-
+  spec can_close = (old self).can_close(members + called, voting, today)
   claim if can_close {
     match voting.outcome(old @splits, (old self).tally()) {
       :accepted => @status is :accepted
@@ -201,6 +203,8 @@ fn Report.close_if_complete(
   } else {
     identical(self, old self)
   }
+
+  claim if can_close { @has_closed(old self, members, voting, today) }
 
   if @ballots.size < voting.quorum { return }
   is_waiting = members.any(member => @is_owed_by(member)) or called.any(each => @is_owed_by(each))
@@ -229,30 +233,24 @@ fn Report.close_if_complete(
 pub fn Report.settle(edit self, panel: Panel, voting: Voting, today: Date) {
   claim (@status is :unreviewed) == (old @status is :unreviewed)
   claim @observers == old @observers and @recused == old @recused
-  claim if panel.members.all_distinct(member => member.key) {
-    @follows(old self, SpecMap.of(old @ballots), @voters(panel.members), voting, today)
+  claim if are_apart(panel.members, panel.reserves) {
+    @follows(
+      old self,
+      SpecMap.of(old @ballots),
+      @eligible(panel.members, panel.reserves),
+      voting,
+      today,
+    )
   }
 
   if @status is not :voting { return }
   called = @called(panel, voting, today)
   @keep_ballots_of(panel.members, called)
-  spec voters = @voters(panel.members)
-  spec cast = SpecMap.of(old @ballots)
-  spec kept = SpecMap.of(@ballots)
-  proof if panel.members.all_distinct(member => member.key) {
-    prove @holds(cast, voters)
-    count_by_voters(kept, voters)
-    prove every voter in voters { kept.get(voter.key) == cast.get(voter.key) }
-    prove @tally().accepts == votes(:accept, cast, voters)
-    prove @tally().rejects == votes(:reject, cast, voters)
-    prove (every voter in voters { cast.has(voter.key) }) == every member in panel.members {
-      @ballots.has(member.key) or member.is_among(@observers) or member.is_among(@recused)
-    }
-
-    prove if every voter in voters { cast.has(voter.key) } { @ballots.size == voters.size }
-  }
-
+  spec kept = self
   @close_if_complete(panel.members, called, voting, today)
+  proof if are_apart(panel.members, panel.reserves) {
+    settling_follows(self, kept, old self, panel, called, voting, today)
+  }
 }
 
 // It's the same sighting, its closed rounds stand, and no observer or recusal is forgotten.
@@ -264,9 +262,35 @@ pub spec fn Report.keeps_past_of(self, earlier: Report) -> Bool {
     and earlier.recused.is_prefix_of(@recused)
 }
 
-// Those on the panel who may vote on this report.
-pub spec fn Report.voters(self, panel: [Name]) -> [Name] {
-  panel.filter(member => not member.is_in(@observers) and not member.is_in(@recused))
+// The members who may vote on a report, and the reserves who are free for it.
+pub spec data Eligible { members: List<Name>, reserves: List<Name> }
+
+pub spec fn Eligible.is_valid(self) -> Bool { are_apart(@members, @reserves) }
+
+// The reserves whom a round calls.
+pub spec fn Eligible.called(self, voting: Voting, is_overdue: Bool) -> [Name] {
+  claim every reserve in result { @reserves.has(reserve) }
+
+  needed = if is_overdue { @reserves.size } else { max(voting.quorum - @members.size, 0) }
+  @reserves[..min(needed, @reserves.size)]
+}
+
+// Those of these people who aren't this report's observers, and haven't stood aside from it.
+pub spec fn Report.allowed(self, people: [Name]) -> [Name] {
+  people.filter(person => not person.is_in(@observers) and not person.is_in(@recused))
+}
+
+pub spec fn Report.eligible(self, members: [Name], reserves: [Name]) -> Eligible {
+  claim if are_apart(members, reserves) { result.is_valid() }
+
+  Eligible { members: @allowed(members), reserves: @allowed(reserves) }
+}
+
+// Those whose ballots count in the open round on this day.
+pub spec fn Report.voters(self, eligible: Eligible, voting: Voting, today: Date) -> [Name] {
+  claim if eligible.is_valid() { result.all_distinct(voter => voter.key) }
+
+  eligible.members + eligible.called(voting, @is_overdue(voting, today))
 }
 
 // Whether a ballot that's cast today, and names this round or none, is taken to be for the open
@@ -280,9 +304,30 @@ pub spec fn Report.is_for_open_round(self, round: Int?, today: Date) -> Bool {
 
 pub type Ballots = SpecMap<Text, Vote>
 
-// Whether everyone has voted, and they make a quorum.
-pub spec fn is_complete(ballots: Ballots, voters: [Name], voting: Voting) -> Bool {
+// Whether those who have voted make a quorum, and that's everyone unless the round is overdue.
+pub spec fn is_complete(
+  ballots: Ballots,
+  voters: [Name],
+  voting: Voting,
+  is_overdue: Bool,
+) -> Bool {
+  if is_overdue {
+    return voters.count(voter => ballots.has(voter.key)) >= voting.quorum
+  }
+
   voters.size >= voting.quorum and every voter in voters { ballots.has(voter.key) }
+}
+
+pub spec fn owing(ballots: Ballots, voters: [Name]) -> [Name] {
+  voters.filter(voter => not ballots.has(voter.key))
+}
+
+// Whether it names just these members, and has no list if there are none.
+spec fn Round.was_missed_by(self, members: [Name]) -> Bool {
+  match @missed_by {
+    some(named) => named == members and members.size > 0
+    none => members.size == 0
+  }
 }
 
 // Each voter counts once, and nobody else counts at all.
@@ -299,19 +344,20 @@ spec fn Report.holds(self, ballots: Ballots, voters: [Name]) -> Bool {
 }
 
 // The rules of a round. This is what `earlier` has to become, once it has these ballots and these
-// are the members who may vote on it.
+// are the people who are eligible.
 pub spec fn Report.follows(
   self,
   earlier: Report,
   ballots: Ballots,
-  voters: [Name],
+  eligible: Eligible,
   voting: Voting,
   today: Date,
 ) -> Bool {
   opaque
 
   if earlier.status is not :voting { return identical(self, earlier) }
-  if not is_complete(ballots, voters, voting) {
+  voters = earlier.voters(eligible, voting, today)
+  if not is_complete(ballots, voters, voting, earlier.is_overdue(voting, today)) {
     return @status is :voting
       and @past_rounds == earlier.past_rounds
       and @splits == earlier.splits
@@ -324,6 +370,7 @@ pub spec fn Report.follows(
   @past_rounds == earlier.past_rounds + [round]
     and round.ended == today
     and @timed_from == (if round.ending is :split { today } else { earlier.timed_from })
+    and round.was_missed_by(owing(ballots, eligible.members))
     and tally.accepts == votes(:accept, ballots, voters)
     and tally.rejects == votes(:reject, ballots, voters)
     and match voting.verdict(earlier.splits, tally) {
@@ -339,12 +386,35 @@ pub spec fn Report.follows(
     }
 }
 
-// An open round has ballots only from these voters, and can't be closed yet.
-pub spec fn Report.is_settled(self, voters: [Name], voting: Voting) -> Bool {
+// Whether the ballots that it has are enough for a deadline to close its round by this day.
+pub spec fn Report.closes_by(self, day: Date, voting: Voting) -> Bool {
+  @status is :voting and @ballots.size >= voting.quorum and @is_overdue(voting, day)
+}
+
+// This is what time alone makes of `earlier`. Its round closes on its closing day, however long ago
+// that was, and nothing else changes.
+pub spec fn Report.has_waited(
+  self,
+  earlier: Report,
+  eligible: Eligible,
+  voting: Voting,
+  today: Date,
+) -> Bool {
+  if earlier.closing_day(voting) is some(day) and day <= today {
+    @follows(earlier, SpecMap.of(earlier.ballots), eligible, voting, day)
+  } else {
+    identical(self, earlier)
+  }
+}
+
+// An open round has ballots only from its voters, and can't be closed yet.
+pub spec fn Report.is_settled(self, eligible: Eligible, voting: Voting, today: Date) -> Bool {
+  voters = @voters(eligible, voting, today)
   if @status is :voting {
-    not is_complete(SpecMap.of(@ballots), voters, voting) and every key, _ in @ballots {
-      any voter in voters { voter.key == key }
-    }
+    not is_complete(SpecMap.of(@ballots), voters, voting, @is_overdue(voting, today))
+      and every key, _ in @ballots {
+        any voter in voters { voter.key == key }
+      }
   }
 }
 
@@ -384,6 +454,7 @@ pub spec fn Report.has_restarted(
         and @past_rounds == earlier.past_rounds + [round]
         and round.ending is :set_aside
         and round.tally is none
+        and round.missed_by is none
         and round.ended == today
     } else {
       @past_rounds == earlier.past_rounds

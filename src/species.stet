@@ -1,14 +1,14 @@
 // One species: its reports, the birds that they add up to, and its place on the review list.
-part proofs/species
+part proofs/species, proofs/deadlines
 
 import time { Date, epoch_day }
 import ./birds { Birds }
 import ./listings { Change, Listing }
-import ./names { Name }
+import ./names { Name, are_apart }
 import ./refusals { Refusal }
 import ./reports {
-  Ballots, Panel, Report, Vote, empty_round_stays, only_voters_matter, settled_report_can_stay,
-  stays_settled,
+  Ballots, Eligible, Panel, Report, Vote, empty_round_stays, only_voters_matter,
+  settled_report_can_stay, settled_round_is_not_closing, stays_settled, waiting_settles,
 }
 import ./rules { Counting, Voting }
 
@@ -81,7 +81,7 @@ pub fn Species.add_report(edit self, id: Name, seen: Date, observers: [Name]) ->
   prove every sitting: Sitting {
     if (old self).is_settled(sitting) { @is_settled(sitting) }
   } by {
-    untouched_reports_follow(self, old self, sitting)
+    new_report_is_settled(self, old self, sitting)
   }
 
   @reports.size - 1
@@ -130,7 +130,7 @@ fn Species.settle_bird(edit self, at: Int, sitting: Sitting) {
           or @reports[index].follows(
             earlier,
             SpecMap.of(earlier.ballots),
-            earlier.voters(panel.members),
+            earlier.eligible(panel.members, panel.reserves),
             sitting.voting,
             @today,
           )
@@ -142,8 +142,11 @@ fn Species.settle_bird(edit self, at: Int, sitting: Sitting) {
     @reports[other].settle(panel, sitting.voting, @today)
   }
 
-  prove every other in same_bird { @impartial(other, sitting.members) == panel.members } by {
-    same_panel(self, other, old self, at, sitting.members)
+  prove every other in same_bird {
+    @eligible(other, sitting) == (old @reports)[other].eligible(panel.members, panel.reserves)
+  } by {
+    prove every person: Name { @saw_bird(other, person) == (old self).saw_bird(at, person) }
+    same_panel(self, other, old self, at, sitting)
   }
 
   @has_news = true
@@ -166,19 +169,19 @@ pub fn Species.settle_all(edit self, sitting: Sitting) {
     spec before = self
     if @reports[at].status is :voting { @settle_bird(at, sitting) }
     prove every other in 0..@reports.size {
-      @voters(other, sitting) == before.voters(other, sitting)
+      @eligible(other, sitting) == before.eligible(other, sitting)
     } by {
-      same_panel(self, other, before, other, sitting.members)
+      same_panel(self, other, before, other, sitting)
     }
 
-    proof settled_report_can_stay(@reports[at], @voters(at, sitting), sitting.voting, @today)
+    proof settled_report_can_stay(@reports[at], @eligible(at, sitting), sitting.voting, @today)
   }
 }
 
 pub fn Species.cast(edit self, at: Int, member: Name, vote: Vote, round: Int?, sitting: Sitting) {
-  // A ballot is only taken from a member who isn't an observer on any report of the same bird.
+  // A ballot is only taken from a member or a reserve who didn't see the bird, on any report.
   claim if succeeds {
-    member.is_among(sitting.members) and every other, report in old @reports {
+    sitting.has(member) and every other, report in old @reports {
       if (old @birds).are_same(at, other) { not member.is_among(report.observers) }
     }
   }
@@ -190,11 +193,11 @@ pub fn Species.cast(edit self, at: Int, member: Name, vote: Vote, round: Int?, s
 
   if not sitting.has(member) { fail Refusal.not_a_member }
   panel = @panel(at, sitting)
-  if not member.is_among(panel.members) and not member.is_among(panel.reserves) {
-    fail Refusal.own_sighting
+  if not member.is_among(panel.members) {
+    if not member.is_among(panel.reserves) { fail Refusal.own_sighting }
+    if @reports[at].is_uncalled(member, panel, sitting.voting, @today) { fail Refusal.not_called }
   }
 
-  if @reports[at].is_uncalled(member, panel, sitting.voting, @today) { fail Refusal.not_called }
   @reports[at].cast(member, vote, round, @today)
   spec between = @reports[at]
   @settle_bird(at, sitting)
@@ -227,12 +230,12 @@ pub fn Species.add_evidence(edit self, at: Int, observers: [Name], sitting: Sitt
   spec between = @reports[at]
   @settle_bird(at, sitting)
   prove every other in 0..@reports.size {
-    @birds.are_same(at, other) or every member in sitting.members {
-      @saw_bird(other, member) == (old self).saw_bird(other, member)
+    @birds.are_same(at, other) or every person: Name {
+      @saw_bird(other, person) == (old self).saw_bird(other, person)
     }
   }
 
-  proof empty_round_stays(@reports[at], between, @voters(at, sitting), sitting.voting, @today)
+  proof empty_round_stays(@reports[at], between, @eligible(at, sitting), sitting.voting, @today)
   proof untouched_reports_follow(self, old self, sitting)
 }
 
@@ -252,7 +255,10 @@ pub fn Species.merge(edit self, reports: [Int], sitting: Sitting) {
 // This frees people to vote, on either side, which can take the place of a called reserve.
 pub fn Species.separate(edit self, at: Int, sitting: Sitting) {
   claim @birds.has_separated(old @birds, at)
-  claim if (old self).is_settled(sitting) { @is_settled(sitting) }
+  claim if sitting.reserves.is_empty() { identical(@reports, old @reports) }
+  claim if (old self).is_settled(sitting) {
+    @took_separation(old self, at, sitting) and @is_settled(sitting)
+  }
 
   // Without reserves it can only add to the members who owe a vote, so there's nothing to settle.
   same_bird = if sitting.reserves.is_empty() { List<Int>() } else { @birds.reports_with(at) }
@@ -261,7 +267,27 @@ pub fn Species.separate(edit self, at: Int, sitting: Sitting) {
   @has_news = true
   if left_behind is some(other) {
     @settle_bird(at, sitting)
+    spec between = self
     @settle_bird(other, sitting)
+    proof same_eligible(self, between, sitting)
+  }
+
+  proof if (old self).is_settled(sitting) {
+    if sitting.reserves.is_empty() {
+      more_members_close_nothing(self, sitting, old self, sitting)
+    } else {
+      prove every other, was in old @reports {
+        if left_behind is not none and (old @birds).are_same(at, other) {
+          @follows(other, was, SpecMap.of(was.ballots), sitting)
+        } else {
+          identical(@reports[other], was) and every person: Name {
+            @saw_bird(other, person) == (old self).saw_bird(other, person)
+          }
+        }
+      }
+
+      untouched_reports_follow(self, old self, sitting)
+    }
   }
 }
 
@@ -402,14 +428,32 @@ fn Species.pass_days(edit self, day: Date, counting: Counting) {
 
 // The first day on which a deadline closes a round, if nothing more happens.
 fn Species.next_closing_day(self, voting: Voting) -> Date? {
+  claim every day: Date {
+    (result is some(first) and first <= day)
+      == any report in @reports { report.closes_by(day, voting) }
+  }
+
   if voting.days is none { return none }
   @reports.filter_map(report => report.closing_day(voting)).min()
 }
 
 fn Species.close_overdue_rounds(edit self, sitting: Sitting) {
+  claim @has_news and @has_conflicts_of(old self)
+  claim every at in 0..@reports.size { @meets_deadline(at, old self, sitting) }
+
   for at in 0..@reports.size {
+    invariant @has_conflicts_of(old self)
+    invariant every other, was in old @reports {
+      if other < at {
+        @meets_deadline(other, old self, sitting)
+      } else {
+        identical(@reports[other], was)
+      }
+    }
+
     if @reports[at].closing_day(sitting.voting) == @today {
       panel = @panel(at, sitting)
+      proof same_panel(self, at, old self, at, sitting)
       @reports[at].settle(panel, sitting.voting, @today)
     }
   }
@@ -422,12 +466,38 @@ fn Species.close_overdue_rounds(edit self, sitting: Sitting) {
 pub fn Species.advance_to(edit self, day: Date, sitting: Sitting, counting: Counting) {
   require day >= @today
 
-  while @next_closing_day(sitting.voting) is some(closing_day) and closing_day <= day {
-    @pass_days(closing_day, counting)
-    @close_overdue_rounds(sitting)
+  spec was_in_order = (old self).is_settled(sitting) and (old self).is_up_to_date(counting)
+  claim @today == day and @keeps_past_of(old self) and @has_conflicts_of(old self)
+  claim if sitting.voting.days is none { identical(@reports, old @reports) }
+
+  // Each deadline and each change to the list falls on its own day, wherever time stops.
+  claim if was_in_order {
+    @has_waited(old self, sitting) and @follows_counts_since(old self, sitting.voting, counting)
   }
 
+  claim if was_in_order { @is_settled(sitting) and @is_up_to_date(counting) }
+  claim if was_in_order and day > old @today { @has_birds_if_unlisted(counting) }
+
+  proof if was_in_order { no_time_yet(self, sitting, counting) }
+  while @next_closing_day(sitting.voting) is some(closing_day) and closing_day <= day {
+    invariant old @today <= @today <= day
+      and @keeps_past_of(old self)
+      and @has_conflicts_of(old self)
+    invariant if sitting.voting.days is none { identical(@reports, old @reports) }
+    invariant if was_in_order { @has_kept_time(old self, sitting, counting) }
+
+    spec before = self
+    @pass_days(closing_day, counting)
+    spec passed = self
+    @close_overdue_rounds(sitting)
+    proof if was_in_order {
+      one_stretch(self, passed, before, old self, sitting, counting)
+    }
+  }
+
+  spec before = self
   @pass_days(day, counting)
+  proof if was_in_order { one_stretch(self, self, before, old self, sitting, counting) }
 }
 
 // The rest of this file defines the words that claims use.
@@ -486,18 +556,35 @@ pub spec fn recent_birds(reports: [Report], birds: Birds, year: Int, counting: C
   birds_in(reports, birds, Years { first: year - counting.years + 1, last: year }, counting)
 }
 
-// Whether it has `remove_at` birds over every year from the first that counted on the day `left`.
-pub spec fn Species.upholds_removal(self, left: Date, counting: Counting) -> Bool {
+// Whether there are `remove_at` birds over every year from the first that counted on the day
+// `left`.
+spec fn uphold_removal(reports: [Report], birds: Birds, left: Date, counting: Counting) -> Bool {
   years = Years { first: left.year - counting.years + 1, last: none }
-  birds_in(@reports, @birds, years, counting) >= counting.remove_at
+  birds_in(reports, birds, years, counting) >= counting.remove_at
+}
+
+pub spec fn Species.upholds_removal(self, left: Date, counting: Counting) -> Bool {
+  uphold_removal(@reports, @birds, left, counting)
 }
 
 // Whether its birds put it on the list for a day of this year, given where it was on `eve`.
 pub spec fn Species.belongs_on_list(self, eve: Date, year: Int, counting: Counting) -> Bool {
-  recent = recent_birds(@reports, @birds, year, counting)
+  @belongs_with(@reports, eve, year, counting)
+}
+
+// The same, if these were its reports.
+spec fn Species.belongs_with(
+  self,
+  reports: [Report],
+  eve: Date,
+  year: Int,
+  counting: Counting,
+) -> Bool {
+  recent = recent_birds(reports, @birds, year, counting)
   not @is_common and match @listing.off_since(eve) {
     none => recent < counting.remove_at
-    some(left) => recent < counting.restore_below or not @upholds_removal(left, counting)
+    some(left) =>
+      recent < counting.restore_below or not uphold_removal(reports, @birds, left, counting)
   }
 }
 
@@ -506,18 +593,54 @@ pub spec fn Species.is_up_to_date(self, counting: Counting) -> Bool {
   @has_news or @is_listed() == @belongs_on_list(@today, @today.year, counting)
 }
 
+// Its place on `day` follows from these reports' birds, and from its place on `eve`.
+spec fn Species.follows_count(
+  self,
+  reports: [Report],
+  eve: Date,
+  day: Date,
+  counting: Counting,
+) -> Bool {
+  @listing.is_listed_on(day) == @belongs_with(reports, eve, day.year, counting)
+    and if not @is_common and not @listing.is_listed_on(day) {
+      @listing.off_since(day) == (@listing.off_since(eve) else day)
+    }
+}
+
 // On each day after `start`, up to today, its place follows from its birds and the day before.
-pub spec fn Species.follows_counts_after(self, start: Date, counting: Counting) -> Bool {
+spec fn Species.follows_counts_after(self, start: Date, counting: Counting) -> Bool {
   every eve: Date {
     every day: Date {
       if start <= eve and day <= @today and epoch_day(day) == epoch_day(eve) + 1 {
-        @listing.is_listed_on(day) == @belongs_on_list(eve, day.year, counting)
-          and if not @is_common and not @listing.is_listed_on(day) {
-            @listing.off_since(day) == (@listing.off_since(eve) else day)
-          }
+        @follows_count(@reports, eve, day, counting)
       }
     }
   }
+}
+
+// The same where deadlines have closed rounds since `earlier`. Each day goes by the reports as they
+// stood the night before.
+pub spec fn Species.follows_counts_since(
+  self,
+  earlier: Species,
+  voting: Voting,
+  counting: Counting,
+) -> Bool {
+  opaque
+
+  every eve: Date {
+    every day: Date {
+      if earlier.today <= eve and day <= @today and epoch_day(day) == epoch_day(eve) + 1 {
+        @follows_count(reports_on(eve, earlier.reports, @reports, voting), eve, day, counting)
+      }
+    }
+  }
+}
+
+// A report is as it was `earlier` until its closing day, and as it is `later` from then on.
+spec fn reports_on(day: Date, earlier: [Report], later: [Report], voting: Voting) -> [Report] {
+  range_list(0, min(earlier.size, later.size))
+    .map(at => if earlier[at].closes_by(day, voting) { later[at] } else { earlier[at] })
 }
 
 // Whether this is the change, or the lack of one, that its birds call for tomorrow.
@@ -534,7 +657,7 @@ pub spec fn Species.is_coming(self, change: Change?, counting: Counting) -> Bool
 pub spec fn Sitting.people(self) -> [Name] { @members + @reserves }
 
 // Nobody is named twice.
-pub spec fn Sitting.is_valid(self) -> Bool { @people().all_distinct(person => person.key) }
+pub spec fn Sitting.is_valid(self) -> Bool { are_apart(@members, @reserves) }
 
 // Whether this person is an observer on any report of this report's bird.
 pub spec fn Species.saw_bird(self, at: Int, person: Name) -> Bool {
@@ -543,23 +666,39 @@ pub spec fn Species.saw_bird(self, at: Int, person: Name) -> Bool {
   }
 }
 
-pub spec fn Species.impartial(self, at: Int, members: [Name]) -> [Name] {
-  members.filter(member => not @saw_bird(at, member))
+pub spec fn Species.impartial(self, at: Int, people: [Name]) -> [Name] {
+  people.filter(person => not @saw_bird(at, person))
 }
 
-// The members who didn't see the report's bird, and haven't stood aside from it.
+// Whether this person didn't see the report's bird, and hasn't stood aside from it.
+spec fn Species.is_free(self, at: Int, person: Name) -> Bool {
+  not @saw_bird(at, person) and @reports.get(at) is some(its) and not person.is_in(its.recused)
+}
+
+// The members and the reserves who are free to vote on the report.
+pub spec fn Species.eligible(self, at: Int, sitting: Sitting) -> Eligible {
+  claim if sitting.is_valid() { result.is_valid() }
+  claim every person: Name {
+    result.members.has(person) == (sitting.members.has(person) and @is_free(at, person))
+  }
+
+  claim every person: Name {
+    result.reserves.has(person) == (sitting.reserves.has(person) and @is_free(at, person))
+  }
+
+  report = @reports.get(at) else return Eligible { members: [], reserves: [] }
+  report.eligible(@impartial(at, sitting.members), @impartial(at, sitting.reserves))
+}
+
+// Those members, and those of the reserves who are called today.
 pub spec fn Species.voters(self, at: Int, sitting: Sitting) -> [Name] {
   claim if sitting.is_valid() { result.all_distinct(voter => voter.key) }
-  claim every person: Name {
-    result.has(person)
-      == (sitting.members.has(person)
-        and not @saw_bird(at, person)
-        and @reports.get(at) is some(its)
-        and not person.is_in(its.recused))
+  claim every voter in result {
+    (sitting.members.has(voter) or sitting.reserves.has(voter)) and @is_free(at, voter)
   }
 
   report = @reports.get(at) else return []
-  report.voters(@impartial(at, sitting.members))
+  report.voters(@eligible(at, sitting), sitting.voting, @today)
 }
 
 // Nothing has changed who may vote on what.
@@ -576,7 +715,7 @@ pub spec fn Species.follows(
   sitting: Sitting,
 ) -> Bool {
   @reports.get(at) is some(report)
-    and report.follows(earlier, ballots, @voters(at, sitting), sitting.voting, @today)
+    and report.follows(earlier, ballots, @eligible(at, sitting), sitting.voting, @today)
 }
 
 // So is each of `earlier`'s reports, given the ballots that it had.
@@ -678,10 +817,25 @@ pub spec fn Species.took_merger(self, earlier: Species, reports: [Int], sitting:
     and @rounds_follow(earlier, sitting, apart_from: none)
 }
 
+pub spec fn Species.took_separation(self, earlier: Species, at: Int, sitting: Sitting) -> Bool {
+  @birds.has_separated(earlier.birds, at)
+    and @has_people_of(earlier, apart_from: none)
+    and @rounds_follow(earlier, sitting, apart_from: none)
+    and if sitting.reserves.is_empty() { identical(@reports, earlier.reports) }
+}
+
+// Each report is what time alone makes of `earlier`'s.
+pub spec fn Species.has_waited(self, earlier: Species, sitting: Sitting) -> Bool {
+  @has_conflicts_of(earlier) and every at, was in earlier.reports {
+    @reports[at].has_waited(was, earlier.eligible(at, sitting), sitting.voting, @today)
+  }
+}
+
 // Each open round has only its voters' ballots, and can't be closed yet.
 pub spec fn Species.is_settled(self, sitting: Sitting) -> Bool {
-  sitting.is_valid()
-    and every at, report in @reports { report.is_settled(@voters(at, sitting), sitting.voting) }
+  sitting.is_valid() and every at, report in @reports {
+    report.is_settled(@eligible(at, sitting), sitting.voting, @today)
+  }
 }
 
 // What follows rules out harm. It's worded without `voters` or `follows`, so as not to share a
@@ -695,10 +849,18 @@ spec fn Species.has_no_own_vote(self, at: Int) -> Bool {
   }
 }
 
-// Nor does anybody who isn't a member.
+spec fn Species.needs_reserves(self, at: Int, sitting: Sitting) -> Bool {
+  report = @reports.get(at) else return false
+  able =
+    sitting.members.count(member => not @saw_bird(at, member) and not member.is_in(report.recused))
+  able < sitting.voting.quorum or report.is_overdue(sitting.voting, @today)
+}
+
+// Nor does anybody who isn't a member, but for reserves if it's short of members or overdue.
 pub spec fn Species.is_clean(self, at: Int, sitting: Sitting) -> Bool {
   @has_no_own_vote(at) and every key, _ in @reports[at].ballots {
-    any member in sitting.members { member.key == key }
+    (any member in sitting.members { member.key == key })
+      or (@needs_reserves(at, sitting) and any reserve in sitting.reserves { reserve.key == key })
   }
 }
 
@@ -708,7 +870,10 @@ spec fn Species.is_fair(self, at: Int, sitting: Sitting) -> Bool {
   @is_clean(at, sitting)
     and report.ballots.size >= sitting.voting.quorum
     and every member in sitting.members {
-      report.ballots.has(member.key) or member.is_in(report.recused) or @saw_bird(at, member)
+      report.ballots.has(member.key)
+        or member.is_in(report.recused)
+        or @saw_bird(at, member)
+        or report.is_overdue(sitting.voting, @today)
     }
 }
 

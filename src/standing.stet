@@ -107,8 +107,10 @@ fn open_round(species: Species, at: Int, sitting: Sitting) -> OpenRound? {
   ballots = report.ballots.size
   panel = species.panel(at, sitting)
   called = report.called(panel, sitting.voting, species.today)
+  proof voters_have_voted_or_owe(
+    report, panel.members, panel.reserves, sitting.voting, species.today,
+  )
   owed_by = (panel.members + called).filter(person => report.is_owed_by(person))
-  proof voters_have_voted_or_owe(report, species.impartial(at, sitting.members), sitting.voting)
   due = sitting.voting.due(report.timed_from)
   OpenRound {
     number,

@@ -2,9 +2,10 @@
 part of species
 
 // A panel depends only on who saw the bird.
-proof fn same_panel(a: Species, at: Int, b: Species, other: Int, members: [Name]) {
-  claim if every member in members { a.saw_bird(at, member) == b.saw_bird(other, member) } {
-    a.impartial(at, members) == b.impartial(other, members)
+proof fn same_panel(a: Species, at: Int, b: Species, other: Int, sitting: Sitting) {
+  claim if every person: Name { a.saw_bird(at, person) == b.saw_bird(other, person) } {
+    a.impartial(at, sitting.members) == b.impartial(other, sitting.members)
+      and a.impartial(at, sitting.reserves) == b.impartial(other, sitting.reserves)
   }
 }
 
@@ -17,17 +18,28 @@ proof fn follows_in_one_step(
   ballots: Ballots,
   sitting: Sitting,
 ) {
-  spec voters = now.voters(at, sitting)
+  spec eligible = now.eligible(at, sitting)
 
   require 0 <= at < now.reports.size, between.status is :voting, earlier.status is :voting
   require between.past_rounds == earlier.past_rounds, between.splits == earlier.splits
-  require every voter in voters { between.ballots.get(voter.key) == ballots.get(voter.key) }
+  require between.timed_from == earlier.timed_from
+  require every voter in earlier.voters(eligible, sitting.voting, now.today) {
+    between.ballots.get(voter.key) == ballots.get(voter.key)
+  }
 
   claim if now.follows(at, between, SpecMap.of(between.ballots), sitting) {
     now.follows(at, earlier, ballots, sitting)
   }
 
-  only_voters_matter(now.reports[at], between, earlier, ballots, voters, sitting.voting, now.today)
+  only_voters_matter(
+    now.reports[at],
+    between,
+    earlier,
+    ballots,
+    eligible,
+    sitting.voting,
+    now.today,
+  )
 }
 
 // An event needn't settle the reports of other birds.
@@ -36,42 +48,115 @@ proof fn untouched_reports_follow(now: Species, earlier: Species, sitting: Sitti
     if earlier.is_settled(sitting)
         and at < now.reports.size
         and identical(now.reports[at], report)
-        and every member in sitting.members {
-          now.saw_bird(at, member) == earlier.saw_bird(at, member)
-        } {
+        and now.today == earlier.today
+        and every person: Name { now.saw_bird(at, person) == earlier.saw_bird(at, person) } {
       now.follows(at, report, SpecMap.of(report.ballots), sitting)
     }
   } by {
-    same_panel(now, at, earlier, at, sitting.members)
+    same_panel(now, at, earlier, at, sitting)
 
     // It has the voters that it had, and was settled with them.
-    settled_report_can_stay(report, now.voters(at, sitting), sitting.voting, now.today)
+    settled_report_can_stay(report, now.eligible(at, sitting), sitting.voting, now.today)
   }
 }
 
-// Nothing needs settling when a member joins, or a report leaves its group.
-pub proof fn more_voters_close_nothing(
+proof fn new_report_is_settled(now: Species, earlier: Species, sitting: Sitting) {
+  require earlier.is_settled(sitting), now.today == earlier.today
+  require now.reports.last() is some(report)
+    and identical(now.reports, earlier.reports + [report])
+    and report.ballots.is_empty()
+  require now.birds.has_added_one(earlier.birds)
+
+  claim now.is_settled(sitting)
+
+  prove every at in 0..earlier.reports.size {
+    now.eligible(at, sitting) == earlier.eligible(at, sitting)
+  } by {
+    prove every person: Name { now.saw_bird(at, person) == earlier.saw_bird(at, person) }
+    same_panel(now, at, earlier, at, sitting)
+  }
+
+  last = earlier.reports.size
+  prove now.reports[last].is_settled(now.eligible(last, sitting), sitting.voting, now.today)
+}
+
+// Nothing needs settling while no voter is lost.
+proof fn more_voters_close_nothing(
   now: Species,
   sitting: Sitting,
   earlier: Species,
   was_sitting: Sitting,
 ) {
   require earlier.is_settled(was_sitting), sitting.is_valid(), sitting.voting == was_sitting.voting
-  require identical(now.reports, earlier.reports)
-  require every member in was_sitting.members { sitting.members.has(member) }
+  require identical(now.reports, earlier.reports), now.today == earlier.today
   require every at in 0..now.reports.size {
-    every member in was_sitting.members {
-      if now.saw_bird(at, member) { earlier.saw_bird(at, member) }
+    every voter in earlier.voters(at, was_sitting) { now.voters(at, sitting).has(voter) }
+  }
+
+  claim now.is_settled(sitting) and now.rounds_follow(earlier, sitting, apart_from: none)
+
+  prove every at, report in now.reports {
+    report.is_settled(now.eligible(at, sitting), sitting.voting, now.today)
+      and now.follows(at, report, SpecMap.of(report.ballots), sitting)
+  } by {
+    stays_settled(
+      report,
+      earlier.eligible(at, was_sitting),
+      now.eligible(at, sitting),
+      sitting.voting,
+      now.today,
+    )
+    settled_report_can_stay(report, now.eligible(at, sitting), sitting.voting, now.today)
+  }
+}
+
+// That's so when a member joins, or a report leaves its group, and no reserve is left.
+pub proof fn more_members_close_nothing(
+  now: Species,
+  sitting: Sitting,
+  earlier: Species,
+  was_sitting: Sitting,
+) {
+  require earlier.is_settled(was_sitting), sitting.is_valid(), sitting.voting == was_sitting.voting
+  require identical(now.reports, earlier.reports), now.today == earlier.today
+  require every member in was_sitting.members { sitting.members.has(member) }
+  require every reserve in was_sitting.reserves { sitting.members.has(reserve) }
+  require every at in 0..now.reports.size {
+    every person: Name {
+      if now.saw_bird(at, person) { earlier.saw_bird(at, person) }
     }
   }
 
-  claim now.is_settled(sitting)
+  claim now.is_settled(sitting) and now.rounds_follow(earlier, sitting, apart_from: none)
 
-  prove every at, report in now.reports {
-    report.is_settled(now.voters(at, sitting), sitting.voting)
-  } by {
-    stays_settled(report, earlier.voters(at, was_sitting), now.voters(at, sitting), sitting.voting)
+  prove every at in 0..now.reports.size {
+    every voter in earlier.voters(at, was_sitting) { now.eligible(at, sitting).members.has(voter) }
   }
+
+  more_voters_close_nothing(now, sitting, earlier, was_sitting)
+}
+
+// It's also so when somebody goes last among the reserves.
+pub proof fn last_reserve_closes_nothing(
+  species: Species,
+  sitting: Sitting,
+  was_sitting: Sitting,
+  last: Name,
+) {
+  require species.is_settled(was_sitting), sitting.is_valid(), sitting.voting == was_sitting.voting
+  require sitting.members == was_sitting.members, sitting.reserves == was_sitting.reserves + [last]
+
+  claim species.is_settled(sitting)
+
+  prove every at in 0..species.reports.size {
+    every voter in species.voters(at, was_sitting) { species.voters(at, sitting).has(voter) }
+  } by {
+    prove species.eligible(at, sitting).members == species.eligible(at, was_sitting).members
+    prove species.eligible(at, was_sitting).reserves
+      .is_prefix_of(species.eligible(at, sitting).reserves)
+  }
+
+  more_voters_close_nothing(species, sitting, species, was_sitting)
 }
 
 // The rules of a round give only fair verdicts, and leave a decided report alone.
@@ -91,7 +176,7 @@ pub proof fn rounds_do_no_harm(now: Species, earlier: Species, sitting: Sitting)
   }
 }
 
-// A voter is a member who didn't see the bird.
+// A voter didn't see the bird, and is a member, or a reserve who's needed.
 pub proof fn voters_are_clean(species: Species, at: Int, sitting: Sitting) {
   about species.is_clean(at, sitting)
 
@@ -103,8 +188,23 @@ pub proof fn voters_are_clean(species: Species, at: Int, sitting: Sitting) {
   claim species.is_clean(at, sitting)
 
   prove every voter in species.voters(at, sitting) {
-    sitting.members.has(voter) and not species.saw_bird(at, voter)
+    not species.saw_bird(at, voter)
+      and (sitting.members.has(voter)
+        or (sitting.reserves.has(voter) and species.needs_reserves(at, sitting)))
+  } by {
+    count_eligible(species, at, sitting.members)
   }
+}
+
+proof fn count_eligible(species: Species, at: Int, members: [Name]) {
+  require 0 <= at < species.reports.size
+
+  spec report = species.reports[at]
+  claim report.allowed(species.impartial(at, members)).size == members.count(
+    member => not species.saw_bird(at, member) and not member.is_in(report.recused)
+  )
+
+  if members.size > 0 { count_eligible(species, at, members[..members.size - 1]) }
 }
 
 // The birds that are recent in any year since a removal are among those that uphold it.
