@@ -6,8 +6,8 @@ import ./refusals { Refusal }
 import ./reports { Report }
 import ./rules { Counting, Rules }
 import ./species {
-  Sitting, Species, last_reserve_closes_nothing, more_members_close_nothing, no_time_yet,
-  rounds_do_no_harm, time_does_no_harm,
+  Sitting, Species, last_reserve_closes_nothing, more_members_close_nothing, rounds_do_no_harm,
+  time_does_no_harm,
 }
 
 // Where a report is kept: its species' position, and its own among that species' reports.
@@ -112,8 +112,6 @@ pub fn Committee.advance_to(edit self, day: Date) fails Refusal {
 
   prove every each in @species {
     each.has_waited(each, @sitting) and each.follows_counts_since(each, @sitting.voting, @counting)
-  } by {
-    no_time_yet(each, @sitting, @counting)
   }
 
   if day < @today { fail :day_has_passed }

@@ -8,7 +8,7 @@ import ./names { Name, are_apart }
 import ./refusals { Refusal }
 import ./reports {
   Ballots, Eligible, Panel, Report, Vote, empty_round_stays, only_voters_matter,
-  settled_report_can_stay, settled_round_is_not_closing, stays_settled, waiting_settles,
+  settled_report_can_stay, stays_settled, waiting_settles,
 }
 import ./rules { Counting, Voting }
 
@@ -483,7 +483,6 @@ pub fn Species.advance_to(edit self, day: Date, sitting: Sitting, counting: Coun
     invariant old @today <= @today <= day
       and @keeps_past_of(old self)
       and @has_conflicts_of(old self)
-    invariant if sitting.voting.days is none { identical(@reports, old @reports) }
     invariant if was_in_order { @has_kept_time(old self, sitting, counting) }
 
     spec before = self

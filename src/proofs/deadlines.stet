@@ -17,12 +17,7 @@ spec fn Species.meets_deadline(self, at: Int, earlier: Species, sitting: Sitting
 }
 
 // What holds each time that `advance_to` stops.
-pub spec fn Species.has_kept_time(
-  self,
-  start: Species,
-  sitting: Sitting,
-  counting: Counting,
-) -> Bool {
+spec fn Species.has_kept_time(self, start: Species, sitting: Sitting, counting: Counting) -> Bool {
   @has_waited(start, sitting)
     and @follows_counts_since(start, sitting.voting, counting)
     and @is_settled(sitting)
@@ -30,27 +25,10 @@ pub spec fn Species.has_kept_time(
     and (@today == start.today or @has_birds_if_unlisted(counting))
 }
 
-pub proof fn no_time_yet(species: Species, sitting: Sitting, counting: Counting) {
+proof fn no_time_yet(species: Species, sitting: Sitting, counting: Counting) {
   require species.is_settled(sitting), species.is_up_to_date(counting)
 
   claim species.has_kept_time(species, sitting, counting)
-
-  nothing_is_past_closing(species, sitting)
-}
-
-proof fn nothing_is_past_closing(species: Species, sitting: Sitting) {
-  require species.is_settled(sitting)
-
-  claim every at, report in species.reports {
-    not report.closes_by(species.today, sitting.voting)
-  } by {
-    settled_round_is_not_closing(
-      report,
-      species.eligible(at, sitting),
-      sitting.voting,
-      species.today,
-    )
-  }
 }
 
 proof fn same_eligible(now: Species, earlier: Species, sitting: Sitting) {

@@ -267,22 +267,6 @@ pub proof fn verdict_is_complete(
   }
 }
 
-// An overdue round that had a quorum would have closed.
-pub proof fn settled_round_is_not_closing(
-  report: Report,
-  eligible: Eligible,
-  voting: Voting,
-  today: Date,
-) {
-  require report.is_settled(eligible, voting, today), eligible.is_valid()
-
-  claim not report.closes_by(today, voting)
-
-  if report.status is :voting {
-    count_by_voters(SpecMap.of(report.ballots), report.voters(eligible, voting, today))
-  }
-}
-
 // A round does close on its closing day. Until then, the passing of time only adds voters.
 pub proof fn waiting_settles(
   report: Report,
@@ -303,10 +287,6 @@ pub proof fn waiting_settles(
   if earlier.status is :voting {
     ballots = SpecMap.of(earlier.ballots)
     count_by_voters(ballots, earlier.voters(eligible, voting, start))
-    prove every voter in earlier.voters(eligible, voting, start) {
-      earlier.voters(eligible, voting, today).has(voter)
-    }
-
     count_by_voters(ballots, earlier.voters(eligible, voting, today))
   }
 }

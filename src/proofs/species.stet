@@ -72,7 +72,6 @@ proof fn new_report_is_settled(now: Species, earlier: Species, sitting: Sitting)
   prove every at in 0..earlier.reports.size {
     now.eligible(at, sitting) == earlier.eligible(at, sitting)
   } by {
-    prove every person: Name { now.saw_bird(at, person) == earlier.saw_bird(at, person) }
     same_panel(now, at, earlier, at, sitting)
   }
 
@@ -129,10 +128,6 @@ pub proof fn more_members_close_nothing(
 
   claim now.is_settled(sitting) and now.rounds_follow(earlier, sitting, apart_from: none)
 
-  prove every at in 0..now.reports.size {
-    every voter in earlier.voters(at, was_sitting) { now.eligible(at, sitting).members.has(voter) }
-  }
-
   more_voters_close_nothing(now, sitting, earlier, was_sitting)
 }
 
@@ -147,14 +142,6 @@ pub proof fn last_reserve_closes_nothing(
   require sitting.members == was_sitting.members, sitting.reserves == was_sitting.reserves + [last]
 
   claim species.is_settled(sitting)
-
-  prove every at in 0..species.reports.size {
-    every voter in species.voters(at, was_sitting) { species.voters(at, sitting).has(voter) }
-  } by {
-    prove species.eligible(at, sitting).members == species.eligible(at, was_sitting).members
-    prove species.eligible(at, was_sitting).reserves
-      .is_prefix_of(species.eligible(at, sitting).reserves)
-  }
 
   more_voters_close_nothing(species, sitting, species, was_sitting)
 }
