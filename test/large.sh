@@ -41,3 +41,20 @@ code=0
 expect_equal 'as the exit code' "$code" 1
 expect_equal 'refusal' "$(grep -c "line 340001 doesn't count" errors)" 1
 cmp out out_with_refusal
+
+# The same years with deadlines, where M7 never votes. M5 and M6 are silent on every other report
+# too, so those wait for a reserve, who votes on them all at the end.
+sed -e 's/"quorum": 5/"quorum": 5, "days": 14/' -e 's/"voting"/"reserves": ["X1", "X2"], "voting"/' \
+  rules.json > deadlines.json
+grep -v -e '"M7"' -e '[13579]","member":"M[56]"' -e 'unheard of' history.jsonl > silent.jsonl
+awk 'BEGIN {
+  for (id = 1; id < 40000; id += 2)
+    printf "{\"date\":\"2020-06-01\",\"type\":\"ballot\",\"report\":\"R%d\",\"member\":\"X2\",\"vote\":\"accept\"}\n", id
+}' >> silent.jsonl
+
+"$PROGRAM" deadlines.json silent.jsonl --on 2020-05-31 > out
+expect_equal 'closed by deadlines' "$(grep -c '6-0 (missed by M7)  *accepted$' out)" 20000
+expect_equal 'overdue' "$(grep -c 'was due .*, waiting for M5, M6, M7, X1, X2$' out)" 20000
+
+"$PROGRAM" deadlines.json silent.jsonl > out
+expect_equal 'closed by a reserve' "$(grep -c '5-0 (missed by M5, M6, M7)  *accepted$' out)" 20000
