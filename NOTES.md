@@ -1,7 +1,12 @@
 # Notes
 
 ## Open questions
-None.
+- What should a correction do if the species was on the review list on one of the two days, and off
+  it on the other? A corrected report is meant to carry on where it was, but rule 3 would have it
+  judged under the new day's list. For now such a correction is refused, in either direction, so the
+  report keeps its mistaken day until its line is rewritten. To take it, we'd need to know whether an
+  unreviewed report goes to a vote, and what becomes of the rounds and verdict of one that turns out
+  to have needed none.
 
 ## Rules that must always hold
 1. Nobody's vote counts on their own sighting, or on a report that they've stood aside from,
@@ -21,6 +26,9 @@ None.
 10. A reserve's ballot counts only in a round that's short of members or overdue, and never on their
     own bird.
 11. With no deadlines and no reserves, a round waits for every member who may vote, and nobody else.
+12. A report counts by its corrected day, and never also by the mistaken one.
+13. A correction changes no closed round, no other report, and no standing for a day before it was
+    posted. With no corrections, a report keeps the day that it came in with.
 
 ## Other rules
 - What Unicode holds to be the same text as a listed mark matches it too: U+1FEF and U+1FFD are
@@ -29,6 +37,10 @@ None.
 - Entries are taken by date, and those of one day in the order of their lines.
 - A report can't come in before the day of its sighting. A sighting from before the history began
   goes by the list in the rules.
+- A correction changes a report's day of sighting and nothing else about it, whatever its status.
+  The latest one stands. Its day can't be after the one on which the report came in.
+- A correction is refused if its day would change whether the report needs review. Only the two days
+  matter, and not what the list did between them. One that's also too late is refused as too late.
 - A member's later ballot in a round replaces their earlier one.
 - After a split, a ballot needs its `round` for the rest of that day, whatever closed the round and
   whatever follows. A split in the last round closes as a rejection, so it doesn't bring that need.
