@@ -148,6 +148,10 @@ pub fn Committee.apply(edit self, event: Event) fails Refusal {
       at = @place_of(evidence.report)
       @species[at.species].add_evidence(at.report, evidence.observers, @sitting)
     }
+    :correction(correction) => {
+      at = @place_of(correction.report)
+      @species[at.species].correct(at.report, correction.seen)
+    }
     :same_bird(ruling) => {
       places = ruling.reports.map(id => @place_of(id))
       prove places.map(place => place.report) == @positions(ruling.reports)
@@ -263,6 +267,8 @@ pub spec fn Committee.can_take(self, event: Event) -> Bool {
     :recusal(recusal) => @places.get(recusal.report.key) is some(at)
       and @species[at.species].can_take_recusal(at.report, recusal.member, @sitting)
     :evidence(evidence) => @places.has(evidence.report.key)
+    :correction(correction) => @places.get(correction.report.key) is some(at)
+      and @species[at.species].can_take_correction(at.report, correction.seen)
     :same_bird(ruling) => @places.get(ruling.reports[0].key) is some(first)
       and every id in ruling.reports {
         @places.get(id.key) is some(at) and at.species == first.species
@@ -284,6 +290,8 @@ pub spec fn Committee.took(self, event: Event, earlier: Committee) -> Bool {
       and now.took_recusal(was, at, recusal.member, @sitting)
     :evidence(evidence) => @only_change(evidence.report, earlier) is some((now, was, at))
       and now.took_evidence(was, at, evidence.observers, @sitting)
+    :correction(correction) => @only_change(correction.report, earlier) is some((now, was, at))
+      and now.took_correction(was, at, correction.seen)
     :same_bird(ruling) => @only_change(ruling.reports[0], earlier) is some((now, was, _))
       and now.took_merger(was, earlier.positions(ruling.reports), @sitting)
     :different_bird(ruling) => @only_change(ruling.report, earlier) is some((now, was, at))

@@ -10,6 +10,7 @@ pub type Event =
   | ballot(Ballot)
   | recusal(Recusal)
   | evidence(Evidence)
+  | correction(Correction)
   | same_bird(SameBird)
   | different_bird(DifferentBird)
   | join(Membership)
@@ -28,6 +29,9 @@ pub data Recusal { report: Name, member: Name }
 
 // `observers` are any more people who turn out to have shared the sighting.
 pub data Evidence { report: Name, observers: List<Name> = [] }
+
+// Mends a mistyped day of sighting.
+pub data Correction { report: Name, seen: Date }
 
 // The committee's ruling that these reports are all of one bird.
 pub data SameBird { reports: List<Name> } where reports.size >= 2, "it takes at least two reports"

@@ -25,6 +25,7 @@ pub data Panel { members: List<Name>, reserves: List<Name> = [] }
 pub type Report {
   pub readonly id: Name,
   pub readonly seen: Date,
+  pub readonly received: Date,
   pub readonly observers: List<Name>,
   pub readonly recused: List<Name> = [],
   pub readonly status: Status,
@@ -50,7 +51,7 @@ pub fn Report.new(
   today: Date,
 ) -> Report {
   status: Status = if needs_review { :voting } else { :unreviewed }
-  Report { id, seen, observers, status, timed_from: today }
+  Report { id, seen, received: today, observers, status, timed_from: today }
 }
 
 pub fn Report.open_round(self) -> Int? {
@@ -165,6 +166,8 @@ pub fn Report.add_evidence(edit self, observers: [Name], today: Date) {
   @timed_from = today
   @observers.extend(observers)
 }
+
+pub fn Report.correct(edit self, seen: Date) { @seen = seen }
 
 fn Report.record_round(edit self, ended: Date, ending: Ending, missed_by: [Name] = []) {
   tally = if ending is :set_aside { none } else { @tally() }
@@ -428,6 +431,11 @@ pub spec fn Report.is_new(self, id: Name, seen: Date, observers: [Name], today: 
     and @past_rounds.is_empty()
     and @splits == 0
     and @timed_from == today
+}
+
+// It has this day of sighting, and is otherwise just as it was.
+pub spec fn Report.is_corrected(self, earlier: Report, seen: Date) -> Bool {
+  identical(self, Report { ..earlier, seen })
 }
 
 pub spec fn Report.has_recused(self, earlier: Report, member: Name) -> Bool {

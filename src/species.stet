@@ -239,6 +239,18 @@ pub fn Species.add_evidence(edit self, at: Int, observers: [Name], sitting: Sitt
   proof untouched_reports_follow(self, old self, sitting)
 }
 
+// The report carries on where it was, so the new day's list has to judge it as the old day's did.
+pub fn Species.correct(edit self, at: Int, seen: Date) {
+  report = @reports[at]
+  if seen > report.received { fail Refusal.seen_in_future }
+  if @listing.is_listed_on(seen) != @listing.is_listed_on(report.seen) {
+    fail Refusal.changes_review
+  }
+
+  @reports[at].correct(seen)
+  @has_news = true
+}
+
 pub fn Species.merge(edit self, reports: [Int], sitting: Sitting) {
   require reports.size > 0
 
@@ -754,6 +766,12 @@ pub spec fn Species.can_take_ballot(
     and report.is_for_open_round(round, @today)
 }
 
+pub spec fn Species.can_take_correction(self, at: Int, seen: Date) -> Bool {
+  @reports.get(at) is some(report)
+    and seen <= report.received
+    and (report.status is not :unreviewed) == @listing.is_listed_on(seen)
+}
+
 // Each `took_` function says whether this is what an event that counts makes of `earlier`.
 pub spec fn Species.took_report(
   self,
@@ -808,6 +826,14 @@ pub spec fn Species.took_evidence(
     and @has_people_of(earlier, apart_from: at)
     and @reports[at].has_restarted(report, observers, @today)
     and @rounds_follow(earlier, sitting, apart_from: at)
+}
+
+pub spec fn Species.took_correction(self, earlier: Species, at: Int, seen: Date) -> Bool {
+  report = @reports.get(at) else return false
+  was = earlier.reports.get(at) else return false
+  report.is_corrected(was, seen)
+    and identical(@reports, earlier.reports.with_item_at(at, report))
+    and @birds == earlier.birds
 }
 
 pub spec fn Species.took_merger(self, earlier: Species, reports: [Int], sitting: Sitting) -> Bool {
