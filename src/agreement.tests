@@ -4,7 +4,9 @@ import json
 import random { Rng }
 import time { Date }
 import ./committee { Committee }
-import ./events { Ballot, DifferentBird, Event, Evidence, Membership, Recusal, SameBird, Sighting }
+import ./events {
+  Ballot, Correction, DifferentBird, Event, Evidence, Membership, Recusal, SameBird, Sighting,
+}
 import ./fixtures { date }
 import ./history
 import ./model { Faults, Model, ModelRound }
@@ -77,7 +79,7 @@ fn random_event(edit model: Model, edit rng: Rng, edit typist: Typist) -> (Event
   member = typist.mention(person(who))
   id = random_id(model, edit rng)
   report = typist.mention(report_id(id))
-  match rng.below(39) {
+  match rng.below(42) {
     0..=2 => random_sighting(edit model, edit rng, edit typist)
     3 => (:recusal(Recusal { report, member }), model.recusal(id, who))
     4 => {
@@ -103,8 +105,19 @@ fn random_event(edit model: Model, edit rng: Rng, edit typist: Typist) -> (Event
       if faults.is_empty() { typist.adopt(person(who), member) }
       (:reserve(Membership { member }), faults)
     }
+    14..=16 => {
+      seen = random_corrected_day(id, model, edit rng)
+      (:correction(Correction { report, seen }), model.correction(id, seen))
+    }
     else => random_ballot(id, edit model, edit rng, edit typist)
   }
+}
+
+// Picks a day near the one that the report came in, or years before it.
+fn random_corrected_day(id: Int, model: Model, edit rng: Rng) -> Date {
+  came_in = model.reports.get(id)?.came_in else model.today
+  days_before = [-1, 0, 0, 1, 2, 30, 300, 700, 1500][rng.below(9)]
+  came_in.plus_days(-days_before) else panic("it's after 2014")
 }
 
 fn random_sighting(edit model: Model, edit rng: Rng, edit typist: Typist) -> (Event, Faults) {

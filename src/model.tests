@@ -11,6 +11,7 @@ pub data ModelRound { ended: Date, tally: Tally?, ending: Ending, missed_by: Lis
 pub data ModelReport {
   species: Int,
   seen: Date,
+  came_in: Date,
   observers: Set<Int>,
   same_as: Set<Int>,  // including itself
   status: Status,
@@ -171,6 +172,7 @@ pub fn Model.sighting(edit self, id: Int, species: Int, seen: Date, observers: [
   @reports.push(ModelReport {
     species,
     seen,
+    came_in: @today,
     observers: Set.of(observers),
     same_as: Set.of([id]),
     status: if @is_listed(species, seen) { :voting } else { :unreviewed },
@@ -224,6 +226,14 @@ pub fn Model.evidence(edit self, id: Int, observers: [Int]) -> Faults {
   report.circulation = 0
   report.days_waited = 0
   report.status = :voting
+  []
+}
+
+pub fn Model.correction(edit self, id: Int, seen: Date) -> Faults {
+  report = @reports.get(id) else return [:unknown_report]
+  if seen > report.came_in { return [:seen_in_future] }
+  if @is_listed(report.species, seen) == (report.status == :unreviewed) { return [:changes_review] }
+  @reports[id].seen = seen
   []
 }
 

@@ -99,6 +99,18 @@ test "a deadline has the same effect whether or not the committee stops on its d
   expect Standing.of(history.replay(rules, entries, last_day).committee) == Standing.of(daily)
 }
 
+test "corrections change no standing for a day before they were posted" (seed: u64) {
+  var rng = random.new(seed)
+  (rules, lines) = random_history([20, 100, 300][rng.below(3)], edit rng)
+  entries = history.parse(lines.map(line => line.text).join("\n"))
+  for correction in entries.filter(entry => entry.event is :correction(_)) {
+    eve = try correction.date.plus_days(-1)
+    without = entries.filter(entry => entry.date <= eve or entry.event is not :correction(_))
+    expect Standing.of(history.replay(rules, entries, eve).committee)
+      == Standing.of(history.replay(rules, without, eve).committee)
+  }
+}
+
 test "the library example in the README" {
   last_day = date("2020-12-31")
   rules = json.decode_strict<Rules>(rules_json)
