@@ -51,6 +51,10 @@ pub type Committee {
         and @species[at].keeps_reports_of(earlier)
     }
   }
+  // Only an event can change a day of sighting, and `apply` says which.
+  claim every pub method except [apply] {
+    every at, earlier in old @species { @species[at].keeps_days_of(earlier) }
+  }
   // A species that the rules don't name has always been on the list.
   claim every pub method {
     every at in old @species.size..@species.size {
@@ -129,9 +133,18 @@ pub fn Committee.apply(edit self, event: Event) fails Refusal {
   // Whatever the event, a verdict that it brings is fair, and only evidence undoes one.
   claim every at, was in old @species {
     @species[at].decided_fairly(was, @sitting)
-      and (event is :evidence(_) or @species[at].keeps_verdicts_of(was))
+      and (event is :evidence(_) | :correction(_) or @species[at].keeps_verdicts_of(was))
   } by {
     if succeeds { events_do_no_harm(self, event, old self, at) }
+  }
+
+  // Only a correction changes a day of sighting, and it does nothing to the voting.
+  claim every at, was in old @species {
+    if event is :correction(_) {
+      @species[at].keeps_voting_of(was)
+    } else {
+      @species[at].keeps_days_of(was)
+    }
   }
 
   match event {
@@ -379,7 +392,8 @@ proof fn events_do_no_harm(now: Committee, event: Event, earlier: Committee, at:
   require now.took(event, earlier), 0 <= at < earlier.species.size <= now.species.size
 
   claim now.species[at].decided_fairly(earlier.species[at], now.sitting)
-  claim event is :evidence(_) or now.species[at].keeps_verdicts_of(earlier.species[at])
+  claim event is :evidence(_) | :correction(_)
+    or now.species[at].keeps_verdicts_of(earlier.species[at])
 
   rounds_do_no_harm(now.species[at], earlier.species[at], now.sitting)
 }

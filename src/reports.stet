@@ -42,6 +42,7 @@ pub type Report {
   // A report isn't accepted by a vote unless somebody else voted for it.
   claim if @status is :accepted { @ballots.values().count(vote => vote is :accept) > 0 }
   claim every method { @keeps_past_of(old self) }
+  claim every method except [correct] { @seen == old @seen }
 
 pub fn Report.new(
   id: Name,
@@ -167,7 +168,11 @@ pub fn Report.add_evidence(edit self, observers: [Name], today: Date) {
   @observers.extend(observers)
 }
 
-pub fn Report.correct(edit self, seen: Date) { @seen = seen }
+pub fn Report.correct(edit self, seen: Date) {
+  claim @is_corrected(old self, seen)
+
+  @seen = seen
+}
 
 fn Report.record_round(edit self, ended: Date, ending: Ending, missed_by: [Name] = []) {
   tally = if ending is :set_aside { none } else { @tally() }
@@ -256,10 +261,10 @@ pub fn Report.settle(edit self, panel: Panel, voting: Voting, today: Date) {
   }
 }
 
-// It's the same sighting, its closed rounds stand, and no observer or recusal is forgotten.
+// It's the same report, its closed rounds stand, and no observer or recusal is forgotten.
 pub spec fn Report.keeps_past_of(self, earlier: Report) -> Bool {
   @id == earlier.id
-    and @seen == earlier.seen
+    and @received == earlier.received
     and earlier.past_rounds.is_prefix_of(@past_rounds)
     and earlier.observers.is_prefix_of(@observers)
     and earlier.recused.is_prefix_of(@recused)
@@ -424,6 +429,7 @@ pub spec fn Report.is_settled(self, eligible: Eligible, voting: Voting, today: D
 pub spec fn Report.is_new(self, id: Name, seen: Date, observers: [Name], today: Date) -> Bool {
   @id == id
     and @seen == seen
+    and @received == today
     and @observers == observers
     and @status is :voting | :unreviewed
     and @recused.is_empty()

@@ -36,10 +36,11 @@ pub type Species {
   }
   // A report is judged under the review list in force on the day of the sighting.
   claim every report in @reports {
-    report.seen <= @today
+    report.seen <= report.received <= @today
       and (report.status is not :unreviewed) == @listing.is_listed_on(report.seen)
   }
   claim every method { @is_same_species(old self) and @keeps_reports_of(old self) }
+  claim every method except [correct] { @keeps_days_of(old self) }
   claim every method except [add_report] { @reports.size == old @reports.size }
   // Whatever could change the count is news.
   claim every method except [begin_day, pass_days, advance_to] {
@@ -241,6 +242,12 @@ pub fn Species.add_evidence(edit self, at: Int, observers: [Name], sitting: Sitt
 
 // The report carries on where it was, so the new day's list has to judge it as the old day's did.
 pub fn Species.correct(edit self, at: Int, seen: Date) {
+  claim succeeds == (old self).can_take_correction(at, seen)
+  claim if succeeds { @took_correction(old self, at, seen) } else { identical(self, old self) }
+  claim every sitting: Sitting {
+    if (old self).is_settled(sitting) { @is_settled(sitting) }
+  }
+
   report = @reports[at]
   if seen > report.received { fail Refusal.seen_in_future }
   if @listing.is_listed_on(seen) != @listing.is_listed_on(report.seen) {
@@ -249,6 +256,11 @@ pub fn Species.correct(edit self, at: Int, seen: Date) {
 
   @reports[at].correct(seen)
   @has_news = true
+  prove every sitting: Sitting {
+    if (old self).is_settled(sitting) { @is_settled(sitting) }
+  } by {
+    corrected_report_is_settled(self, old self, sitting)
+  }
 }
 
 pub fn Species.merge(edit self, reports: [Int], sitting: Sitting) {
@@ -530,6 +542,11 @@ pub spec fn Species.is_same_species(self, earlier: Species) -> Bool {
 pub spec fn Species.keeps_reports_of(self, earlier: Species) -> Bool {
   @reports.size >= earlier.reports.size
     and every at, report in earlier.reports { @reports[at].keeps_past_of(report) }
+}
+
+// No report's day of sighting has changed.
+pub spec fn Species.keeps_days_of(self, earlier: Species) -> Bool {
+  every at, report in earlier.reports { @reports.get(at)?.seen == report.seen }
 }
 
 // The calendar years from `first` to `last`, or with no end.
@@ -913,6 +930,17 @@ pub spec fn Species.decided_fairly(self, earlier: Species, sitting: Sitting) -> 
 pub spec fn Species.keeps_verdicts_of(self, earlier: Species) -> Bool {
   every at, was in earlier.reports {
     was.status is :voting or (@reports.get(at) is some(report) and identical(report, was))
+  }
+}
+
+// Every report has the status, rounds, ballots and due date that it had.
+pub spec fn Species.keeps_voting_of(self, earlier: Species) -> Bool {
+  every at, was in earlier.reports {
+    @reports.get(at) is some(report)
+      and report.status == was.status
+      and report.past_rounds == was.past_rounds
+      and identical(report.ballots, was.ballots)
+      and report.timed_from == was.timed_from
   }
 }
 

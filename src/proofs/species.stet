@@ -79,6 +79,16 @@ proof fn new_report_is_settled(now: Species, earlier: Species, sitting: Sitting)
   prove now.reports[last].is_settled(now.eligible(last, sitting), sitting.voting, now.today)
 }
 
+// A day of sighting has no bearing on who votes, or on when a round closes.
+proof fn corrected_report_is_settled(now: Species, earlier: Species, sitting: Sitting) {
+  require earlier.is_settled(sitting), now.today == earlier.today
+  require now.has_conflicts_of(earlier), now.keeps_voting_of(earlier)
+
+  claim now.is_settled(sitting)
+
+  same_eligible(now, earlier, sitting)
+}
+
 // Nothing needs settling while no voter is lost.
 proof fn more_voters_close_nothing(
   now: Species,
