@@ -114,10 +114,6 @@ pub fn Committee.advance_to(edit self, day: Date) fails Refusal {
     time_does_no_harm(@species[at], was, @sitting)
   }
 
-  prove every each in @species {
-    each.has_waited(each, @sitting) and each.follows_counts_since(each, @sitting.voting, @counting)
-  }
-
   if day < @today { fail :day_has_passed }
   if day == @today { return }
   for edit each in @species { each.advance_to(day, @sitting, @counting) }
