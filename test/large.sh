@@ -58,3 +58,16 @@ expect_equal 'overdue' "$(grep -c 'was due .*, waiting for M5, M6, M7, X1, X2$' 
 
 "$PROGRAM" deadlines.json silent.jsonl > out
 expect_equal 'closed by a reserve' "$(grep -c '5-0 (missed by M5, M6, M7)  *accepted$' out)" 20000
+
+# The first history again, with every report corrected to 1970. Then each bird of the last year has
+# one of its two reports corrected back to that year.
+grep -v 'unheard of' history.jsonl > corrected.jsonl
+awk 'BEGIN {
+  line = "{\"date\":\"%s\",\"type\":\"correction\",\"report\":\"R%d\",\"seen\":\"%s\"}\n"
+  for (id = 0; id < 40000; id++) printf line, "2019-12-30", id, "1970-01-01"
+  for (id = 39000; id < 40000; id += 2) printf line, "2019-12-31", id, "2019-01-01"
+}' >> corrected.jsonl
+
+"$PROGRAM" rules.json corrected.jsonl > out
+expect_equal 'moved to 1970' "$(grep -c '1970-01-01 .* 7-0  *accepted$' out)" 39500
+expect_equal 'recent birds' "$(awk '/^S[0-9]/ { birds += $2 } END { print birds }' out)" 500
