@@ -1006,3 +1006,43 @@ test "a day that's too late is refused as that, whatever its list" with scenario
       == "line 12 doesn't count: the sighting is later than its report\n"
   })
 }
+
+test "a character that shows as nothing doesn't let a member vote on their own sighting"
+    with scenarios {
+  unseen = each("\u{fffc}\u{fff9}\u{fffa}\u{fffb}\u{1d159}\u{2800}".char_list())
+  entries = sighted("R1", "Hoopoe", "Ann{unseen}") + accepted("R1", "Ann Bo Cy Di", "2026-05-02")
+  with_example_rules(() => {
+    ran = run_command("rules -", input: entries)
+    expect progress(ran.stdout) == ["3-0", "accepted"]
+    expect refusals(entries) == "line 2 doesn't count: nobody votes on their own sighting\n"
+  })
+}
+
+test "such characters make no other report or species, and aren't shown" with scenarios {
+  entries =
+    sighted("R\u{fffc}1", "Little\u{2800}Egret") + accepted("R1", "Ann Bo Cy Di", "2026-05-02")
+  with_example_rules(() => {
+    output = standing_on("2026-05-02", entries)
+    expect row(output, "Reports", "R1")
+      == ["R1", "Little Egret", "2026-05-01", "R1", "4-0", "accepted"]
+    expect row(output, "On the review list", "Little Egret") == ["Little Egret", "1"]
+  })
+}
+
+test "a name of nothing but such characters can't be read" with scenarios {
+  with_example_rules(() => {
+    expect run_command("rules -", input: sighted("R1", "Hoopoe", "\u{2800}\u{fffc}")) == failure(
+      `line 1: "observers[0]": must be a name that isn't blank and has no control characters`
+    )
+  })
+}
+
+test "such characters make no other name in the rules either" with scenarios {
+  entries = sighted("R1", "Hoopoe", "Ann") + accepted("R1", "Ann Bo Cy Di", "2026-05-02")
+  with_example_rules(() => {
+    change_rules(`"Ann"`, "\"\u{2800}A\u{1d159}nn\"")
+    expect refusals(entries) == "line 2 doesn't count: nobody votes on their own sighting\n"
+    change_rules(`"Di"`, "\"Ann\u{fff9}\"")
+    expect run_command("rules -", input: entries) == failure("rules: a member is named twice")
+  })
+}
