@@ -1,6 +1,6 @@
 import unicode
 import ./fixtures { name, name_list }
-import ./typing { Typist, apostrophes, hyphens }
+import ./typing { Typist, apostrophes, hyphens, invisibles, spaces }
 
 test "case, spacing and how an accent was typed don't make another name" {
   typed = each("zoé lee", " ZOÉ LEE ", "Zoé \t Lee", "Zoé\u{a0}Lee", "Zoe\u{301} Lee")
@@ -10,6 +10,43 @@ test "case, spacing and how an accent was typed don't make another name" {
 test "nor does an invisible character" { expect name("Ann\u{200b}").matches(name("Ann")) }
 
 test "other letters do" { expect not name("Ann").is_among(name_list("Anne An Ánn")) }
+
+// Control characters, marks of text direction, and the codes that stand for bytes that aren't text.
+const unreadable: List<(Int, Int)> = [
+  (0x0, 0x8),
+  (0xe, 0x1f),
+  (0x7f, 0x84),
+  (0x86, 0x9f),
+  (0x61c, 0x61c),
+  (0x200e, 0x200f),
+  (0x202a, 0x202e),
+  (0x2066, 0x2069),
+  (0x10fe80, 0x10feff),
+]
+
+fn is_within(code: Int, ranges: [(Int, Int)]) -> Bool {
+  ranges.any(((first, last)) => first <= code <= last)
+}
+
+test "every character is dropped, a space, unreadable or part of the name, as README.md says" {
+  joined = name("ab")
+  apart = name("a b")
+  for code in 0..=0x10ffff {
+    char = Char.of(u32(code)) else continue
+    typed = Name.of("a{char}b")
+    if is_within(code, invisibles) {
+      expect typed == joined and Name.of("{char}") is none
+    } else if is_within(code, spaces) {
+      expect typed == apart and Name.of("{char}") is none
+    } else if is_within(code, unreadable) {
+      expect typed is none
+    } else {
+      expect typed is some(other)
+        and other.spelling == "a{char}b"
+        and not other.is_among([joined, apart])
+    }
+  }
+}
 
 // Unicode's first two planes hold every letter that has a case.
 test "every letter matches itself in the other case" {
