@@ -10,7 +10,8 @@
 
 ## Rules that must always hold
 1. Nobody's vote counts on their own sighting, or on a report that they've stood aside from,
-   whichever case, apostrophe or hyphen their name was typed with.
+   whichever case, apostrophe or hyphen their name was typed with, and whichever of README.md's
+   spaces and invisible characters came with it.
 2. One bird counts once toward its species, however many people report it.
 3. A report is judged under the review list in force on the day of the sighting, and nothing that
    happens later changes what that list was.

@@ -17,15 +17,17 @@ pub Name is FromText {
   fn read(text: Str) -> Name? { Name.of(text) }
 }
 
+const braille_blank = '\u{2800}'
+
 // Tidies the spaces, and drops the invisible characters that come along with pasted text.
 pub fn Name.of(typed: Str) -> Name? {
   var spaced = ""
   for char in typed.chars {
-    if char.is_space() {
+    if char.is_space() or char == braille_blank {
       spaced.push(' ')
     } else if char.is_unsafe_to_print() {
       return none
-    } else if not unicode.is_default_ignorable(char) {
+    } else if not is_invisible(char) {
       spaced.push_char(char)
     }
   }
@@ -35,6 +37,12 @@ pub fn Name.of(typed: Str) -> Name? {
 
   // The marks come last, since `name_key` can bring one in, as it does for U+0149.
   Name { key: with_plain_marks(with_plain_i(unicode.name_key(spelling))), spelling }
+}
+
+// Unicode's class leaves out a few that can show as nothing: the marks around an annotation, the
+// stand-in for a pasted picture, and music's null notehead.
+fn is_invisible(char: Char) -> Bool {
+  unicode.is_default_ignorable(char) or char is '\u{fff9}'..='\u{fffc}' | '\u{1d159}'
 }
 
 // I is the capital of both i and the Turkish ı, and İ is the Turkish capital of i. So all four are
