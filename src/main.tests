@@ -1046,3 +1046,29 @@ test "such characters make no other name in the rules either" with scenarios {
     expect run_command("rules -", input: entries) == failure("rules: a member is named twice")
   })
 }
+
+// R1 and R2, then these rulings on the day that they came in. Both are accepted on the 2nd.
+fn hoopoes_with_rulings(rulings: [Str]) -> Text {
+  sighted("R1", "Hoopoe")
+    + sighted("R2", "Hoopoe")
+    + rulings.map(ids => entry("same_bird", "\"reports\":{ids}")).join("")
+    + accepted("R1", "Ann Bo Cy Di", "2026-05-02")
+    + accepted("R2", "Ann Bo Cy Di", "2026-05-02")
+}
+
+test "a ruling that names a report twice is refused, and groups nothing" with scenarios {
+  entries = hoopoes_with_rulings([each(`["R1","r1"]`, `["R1","R2","R2"]`, `["R9","R1","R9"]`)])
+  with_example_rules(() => {
+    expect refusals(entries) == "line 3 doesn't count: that ruling names a report twice\n"
+    output = run_command("rules -", input: entries).stdout
+    expect_hoopoe(output, "On the review list", 2, "leaves 2026-05-03")
+  })
+}
+
+test "a ruling on reports that are already one bird counts" with scenarios {
+  entries = hoopoes_with_rulings([`["R1","R2"]`, `["R1","R2"]`])
+  with_example_rules(() => {
+    expect row(standing_on("2026-05-02", entries), "On the review list", "Hoopoe")
+      == ["Hoopoe", "1"]
+  })
+}
