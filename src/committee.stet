@@ -1,6 +1,6 @@
 // The library's state: a committee that takes its history one event at a time.
 import time { Date }
-import ./events { Event, Sighting }
+import ./events { Event, SameBird, Sighting }
 import ./names { Name }
 import ./refusals { Refusal }
 import ./reports { Report }
@@ -331,6 +331,13 @@ spec fn Committee.positions(self, ids: [Name]) -> [Int] {
   ids.map(id => @places.get(id.key)?.report else -1)
 }
 
+// Where the reports of this one's bird are among their species'.
+spec fn Committee.reports_of_bird(self, id: Name) -> [Int] {
+  at = @places.get(id.key) else return []
+  labels = @species[at.species].birds.labels
+  range_list(0, labels.size).filter(other => labels[other] == labels[at.report])
+}
+
 // The report has gone to the species of its name, which is added if it's new.
 spec fn Committee.took_sighting(self, sighting: Sighting, earlier: Committee) -> Bool {
   at = @places.get(sighting.report.key) else return false
@@ -381,6 +388,16 @@ pub proof fn open_ballots_are_clean(committee: Committee) {
       if report.status is :voting { each.is_clean(at, committee.sitting) }
     }
   }
+}
+
+// A ruling that counts leaves a bird with at least as many reports as it names.
+pub proof fn rulings_group_as_many_as_named(now: Committee, ruling: SameBird, earlier: Committee) {
+  require earlier.can_take(:same_bird(ruling)), now.took(:same_bird(ruling), earlier)
+
+  spec grouped = now.reports_of_bird(ruling.reports[0])
+  claim grouped.size >= ruling.reports.size
+
+  pigeonhole(earlier.positions(ruling.reports), at => at, grouped)
 }
 
 // This is for `apply`'s claim about verdicts.
