@@ -78,4 +78,5 @@
   set aside has no `tally` in the standing, just `ended` and `ending`.
 - An entry with several faults is refused for just one of them. A ballot is only told to name its
   round if nothing else is wrong with it. A free reserve who isn't called to an open round is told
-  that, whichever round their ballot names.
+  that, whichever round their ballot names. A ruling that names a report twice is told that,
+  whatever else is wrong with it.

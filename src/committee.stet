@@ -1,7 +1,8 @@
 // The library's state: a committee that takes its history one event at a time.
 import time { Date }
+import ./birds { merged_group_has_each }
 import ./events { Event, SameBird, Sighting }
-import ./names { Name }
+import ./names { Name, are_distinct }
 import ./refusals { Refusal }
 import ./reports { Report }
 import ./rules { Counting, Rules }
@@ -162,6 +163,7 @@ pub fn Committee.apply(edit self, event: Event) fails Refusal {
       @species[at.species].correct(at.report, correction.seen)
     }
     :same_bird(ruling) => {
+      if not are_distinct(ruling.reports) { fail :named_twice }
       places = ruling.reports.map(id => @place_of(id))
       prove places.map(place => place.report) == @positions(ruling.reports)
       @merge(places)
@@ -279,6 +281,7 @@ pub spec fn Committee.can_take(self, event: Event) -> Bool {
     :correction(correction) => @places.get(correction.report.key) is some(at)
       and @species[at.species].can_take_correction(at.report, correction.seen)
     :same_bird(ruling) => @places.get(ruling.reports[0].key) is some(first)
+      and ruling.reports.all_distinct(id => id.key)
       and every id in ruling.reports {
         @places.get(id.key) is some(at) and at.species == first.species
       }
@@ -329,13 +332,6 @@ spec fn Committee.only_change(self, id: Name, earlier: Committee) -> (Species, S
 // Where these reports are among their species'. One that's unknown is nowhere.
 spec fn Committee.positions(self, ids: [Name]) -> [Int] {
   ids.map(id => @places.get(id.key)?.report else -1)
-}
-
-// Where the reports of this one's bird are among their species'.
-spec fn Committee.reports_of_bird(self, id: Name) -> [Int] {
-  at = @places.get(id.key) else return []
-  labels = @species[at.species].birds.labels
-  range_list(0, labels.size).filter(other => labels[other] == labels[at.report])
 }
 
 // The report has gone to the species of its name, which is added if it's new.
@@ -394,10 +390,15 @@ pub proof fn open_ballots_are_clean(committee: Committee) {
 pub proof fn rulings_group_as_many_as_named(now: Committee, ruling: SameBird, earlier: Committee) {
   require earlier.can_take(:same_bird(ruling)), now.took(:same_bird(ruling), earlier)
 
-  spec grouped = now.reports_of_bird(ruling.reports[0])
-  claim grouped.size >= ruling.reports.size
+  claim now.places.get(ruling.reports[0].key) is some(at)
+    and now.species[at.species].birds.size_of_group(at.report) >= ruling.reports.size
 
-  pigeonhole(earlier.positions(ruling.reports), at => at, grouped)
+  first = earlier.places.get(ruling.reports[0].key) else return
+  merged_group_has_each(
+    now.species[first.species].birds,
+    earlier.species[first.species].birds,
+    earlier.positions(ruling.reports),
+  )
 }
 
 // This is for `apply`'s claim about verdicts.

@@ -238,6 +238,7 @@ pub fn Model.correction(edit self, id: Int, seen: Date) -> Faults {
 }
 
 pub fn Model.same_bird(edit self, ids: [Int]) -> Faults {
+  if ids.any(id => ids.count(other => other == id) > 1) { return [:named_twice] }
   if ids.any(id => id >= @reports.size) { return [:unknown_report] }
   if Set.of(ids.map(id => @reports[id].species)).size > 1 { return [:different_species] }
   together = Set.of(ids.flat_map(id => @reports[id].same_as.keys()))

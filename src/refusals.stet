@@ -16,5 +16,6 @@ pub table Refusal   | message: Str {
   seen_in_future    | "the sighting is later than its report"
   changes_review    | "that day would change whether the report needs review"
   different_species | "those reports are of different species"
+  named_twice       | "that ruling names a report twice"
   day_has_passed    | "that day has already passed"
 }
