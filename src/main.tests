@@ -1072,3 +1072,70 @@ test "a ruling on reports that are already one bird counts" with scenarios {
       == ["Hoopoe", "1"]
   })
 }
+
+// Evidence reopens R1 on 5 May, and all accept it again. The next line is the 16th.
+fn accepted_after_evidence() -> Text {
+  hoopoes_with_rulings([])
+    + evidence_for("R1", "2026-05-05")
+    + accepted("R1", "Ann Bo Cy Di", "2026-05-05")
+}
+
+const repeated_evidence = "that report has already had evidence that day"
+
+test "evidence that's posted twice in a day doesn't undo a verdict" with scenarios {
+  entries = accepted_after_evidence() + evidence_for("R1", "2026-05-05")
+  with_example_rules(() => {
+    ran = run_command("rules - --on 2026-05-06", input: entries)
+    expect progress(ran.stdout) == ["4-0, 4-0", "accepted"]
+    expect_hoopoe(ran.stdout, "No longer reviewed", 2, "left 2026-05-03")
+    expect ran.stderr == "bird-rounds: line 16 doesn't count: {repeated_evidence}\n"
+    expect ran.exit_code == 1
+  })
+}
+
+test "a copy of evidence that's dated another day counts" with scenarios {
+  entries = accepted_after_evidence() + evidence_for("R1", "2026-05-06")
+  with_example_rules(() => {
+    expect status(standing_on("2026-05-06", entries), "R1")
+      == "in round 3, waiting for Ann, Bo, Cy, Di"
+  })
+}
+
+// Evidence for R1 on 5 May, which names these people.
+fn evidence_naming(observers: Str) -> Text {
+  fields = "\"report\":\"R1\",\"observers\":{json.encode(observers.words().list())}"
+  entry("evidence", fields, "2026-05-05")
+}
+
+test "more evidence that day counts only if it names a new observer" with scenarios {
+  entries = sighted("R1", "Hoopoe")
+    + evidence_for("R1", "2026-05-05")
+    + accepted("R1", "Bo", "2026-05-05")
+    + evidence_naming(each("Ann", "Ed Ann"))
+    + accepted("R1", "Bo", "2026-05-05")
+    + evidence_naming(each("ann", "Ed", ""))
+  with_example_rules(() => {
+    expect refusals(entries) == "line 6 doesn't count: {repeated_evidence}\n"
+    expect progress(run_command("rules -", input: entries).stdout)
+      == ["set aside", "in round 2, waiting for Cy, Di"]
+    expect json_field(run_command("rules - --json", input: entries).stdout, "open_round")
+      .contains(`"ballots":1,`)
+  })
+}
+
+test "evidence goes by its own report's day and observers, and not its bird's" with scenarios {
+  entries = twitch("Ann")
+    + evidence_for("R2", "2026-05-05")
+    + evidence_for("R1", "2026-05-05")
+    + evidence_naming("Ann")
+  with_example_rules(() => {
+    expect status(standing_on("2026-05-05", entries), "R1") == "in round 1, waiting for Bo, Cy, Di"
+  })
+}
+
+test "a report takes evidence once on the day that it came in, even unreviewed" with scenarios {
+  entries = sighted("R1", each("Hoopoe", "Robin")) + evidence_for("R1", "2026-05-01").repeat(2)
+  with_example_rules(() => {
+    expect refusals(entries) == "line 3 doesn't count: {repeated_evidence}\n"
+  })
+}
