@@ -314,6 +314,31 @@ test "a ballot that's posted again that day never counts in another round" (seed
   }
 }
 
+test "evidence that has counted changes nothing if it's posted again that day" (seed: u64) {
+  var rng = random.new(seed)
+  var model = random_model(edit rng)
+  var typist = Typist.new(rng.next())
+  var committee = Committee.new(rules_of(model, edit typist), model.today)
+  var counted_today = List<Evidence>()
+  for _ in 0..300 {
+    if rng.below(40) == 0 {
+      model.next_day()
+      committee.advance_to(model.today)
+      counted_today.clear()
+    }
+
+    (event, _) = random_event(edit model, edit rng, edit typist)
+    model.close_rounds()
+    committee.apply(event) catch _ { continue }
+    if event is :evidence(evidence) { counted_today.push(evidence) }
+    for evidence in counted_today {
+      before = Standing.of(committee)
+      committee.apply(:evidence(evidence)) catch _ {}
+      expect Standing.of(committee) == before
+    }
+  }
+}
+
 // A line of a history, and the model's reasons to refuse it.
 pub data Written { date: Date, text: Text, faults: Faults }
 

@@ -1,7 +1,7 @@
 // The library's state: a committee that takes its history one event at a time.
 import time { Date }
 import ./birds { merged_group_has_each }
-import ./events { Event, SameBird, Sighting }
+import ./events { Event, Evidence, SameBird, Sighting }
 import ./names { Name, are_distinct }
 import ./refusals { Refusal }
 import ./reports { Report }
@@ -89,6 +89,7 @@ pub fn Committee.report(self, id: Name) -> read Report? {
 pub fn Committee.advance_to(edit self, day: Date) fails Refusal {
   claim fails == (day < old @today)
   claim if succeeds { @today == day }
+  claim if day == old @today { identical(self, old self) }
   claim @species.size == old @species.size
   claim every at, each in @species { each.keeps_past_of((old @species)[at]) }
   claim every at, earlier in old @species {
@@ -399,6 +400,24 @@ pub proof fn rulings_group_as_many_as_named(now: Committee, ruling: SameBird, ea
     earlier.species[first.species].birds,
     earlier.positions(ruling.reports),
   )
+}
+
+// Evidence that has counted is refused from then on, whatever other events that day brings.
+pub proof fn evidence_counts_once_a_day(
+  evidence: Evidence,
+  now: Committee,
+  event: Event,
+  earlier: Committee,
+) {
+  require earlier.can_take(event), now.took(event, earlier), now.today == earlier.today
+
+  claim if event == :evidence(evidence) { now.refuses_copy_of(evidence) }
+  claim if earlier.refuses_copy_of(evidence) { now.refuses_copy_of(evidence) }
+}
+
+// It knows the report, and still won't take this evidence.
+spec fn Committee.refuses_copy_of(self, evidence: Evidence) -> Bool {
+  @places.has(evidence.report.key) and not @can_take(:evidence(evidence))
 }
 
 // This is for `apply`'s claim about verdicts.
