@@ -30,6 +30,7 @@
 12. A report counts by its corrected day, and never also by the mistaken one.
 13. A correction changes no closed round, no other report, and no standing for a day before it was
     posted. With no corrections, a report keeps the day that it came in with.
+14. Evidence that has counted changes nothing if it's posted again that day.
 
 ## Other rules
 - What Unicode holds to be the same text as a listed mark matches it too: U+1FEF and U+1FFD are

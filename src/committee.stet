@@ -133,7 +133,11 @@ pub fn Committee.apply(edit self, event: Event) fails Refusal {
     @species[at].decided_fairly(was, @sitting)
       and (event is :evidence(_) | :correction(_) or @species[at].keeps_verdicts_of(was))
   } by {
-    if succeeds { events_do_no_harm(self, event, old self, at) }
+    if succeeds {
+      events_do_no_harm(self, event, old self, at)
+    } else {
+      prove identical(@species[at], was)
+    }
   }
 
   // Only a correction changes a day of sighting, and it does nothing to the voting.
@@ -278,7 +282,8 @@ pub spec fn Committee.can_take(self, event: Event) -> Bool {
       and @species[at.species].can_take_ballot(at.report, ballot.member, ballot.round, @sitting)
     :recusal(recusal) => @places.get(recusal.report.key) is some(at)
       and @species[at.species].can_take_recusal(at.report, recusal.member, @sitting)
-    :evidence(evidence) => @places.has(evidence.report.key)
+    :evidence(evidence) => @places.get(evidence.report.key) is some(at)
+      and @species[at.species].can_take_evidence(at.report, evidence.observers)
     :correction(correction) => @places.get(correction.report.key) is some(at)
       and @species[at.species].can_take_correction(at.report, correction.seen)
     :same_bird(ruling) => @places.get(ruling.reports[0].key) is some(first)

@@ -18,6 +18,7 @@ pub data ModelReport {
   recused: Set<Int> = Set(),
   votes: Map<Int, Bool> = Map(),
   rounds: List<ModelRound> = [],
+  evidence_days: Set<Date> = Set(),
   circulation: Int = 0,
   days_waited: Int = 0,  // since it came in, or its latest split or evidence
 }
@@ -220,6 +221,9 @@ pub fn Model.recusal(edit self, id: Int, member: Int) -> Faults {
 
 pub fn Model.evidence(edit self, id: Int, observers: [Int]) -> Faults {
   edit report = @reports.get(id) else return [:unknown_report]
+  newcomers = Set.of(observers).difference(report.observers)
+  if report.evidence_days.has(@today) and newcomers.is_empty() { return [:repeated_evidence] }
+  report.evidence_days.add(@today)
   report.observers.extend(observers)
   if report.status == :unreviewed { return [] }
   if report.votes.size > 0 { report.end_round(@today, :set_aside, []) }

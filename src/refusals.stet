@@ -14,6 +14,7 @@ pub table Refusal   | message: Str {
   unknown_report    | "no such report has been received"
   id_taken          | "another report has that id"
   seen_in_future    | "the sighting is later than its report"
+  repeated_evidence | "that report has already had evidence that day"
   changes_review    | "that day would change whether the report needs review"
   different_species | "those reports are of different species"
   named_twice       | "that ruling names a report twice"

@@ -35,6 +35,7 @@ pub type Report {
   pub readonly splits: Size = 0,  // since the latest evidence
   // A round's time runs from the day that the report came in, or of its latest split or evidence.
   pub readonly timed_from: Date,
+  pub readonly last_evidence: Date? = none,  // the day of the latest that counted
 }
   // Nobody's vote counts on their own sighting.
   claim every observer in @observers { not @ballots.has(observer.key) }
@@ -43,6 +44,7 @@ pub type Report {
   claim if @status is :accepted { @ballots.values().count(vote => vote is :accept) > 0 }
   claim every method { @keeps_past_of(old self) }
   claim every method except [correct] { @seen == old @seen }
+  claim every method except [add_evidence] { @last_evidence == old @last_evidence }
 
 pub fn Report.new(
   id: Name,
@@ -154,17 +156,31 @@ pub fn Report.recuse(edit self, member: Name) {
 }
 
 // New evidence starts the voting again, even on a report that was decided. It may show that more
-// people shared the sighting, who are observers from then on.
+// people shared the sighting, who are observers from then on. More evidence that day has to show
+// that, since it could otherwise be a copy, which would undo the votes in between.
 pub fn Report.add_evidence(edit self, observers: [Name], today: Date) {
-  claim @status == if old @status is :unreviewed { Status.unreviewed } else { Status.voting }
-  claim @ballots.is_empty() and @splits == 0
-  claim @has_restarted(old self, observers, today)
+  claim succeeds == (old self).is_new_evidence(observers, today)
+  claim if succeeds {
+    @status == if old @status is :unreviewed { Status.unreviewed } else { Status.voting }
+  }
+
+  claim if succeeds { @ballots.is_empty() and @splits == 0 }
+  claim if succeeds {
+    @has_restarted(old self, observers, today)
+  } else {
+    identical(self, old self)
+  }
+
+  if @last_evidence == today and observers.all(person => person.is_among(@observers)) {
+    fail Refusal.repeated_evidence
+  }
 
   if @status is :voting and not @ballots.is_empty() { @record_round(today, :set_aside) }
   if @status is not :unreviewed { @status = :voting }
   @ballots.clear()
   @splits = 0
   @timed_from = today
+  @last_evidence = today
   @observers.extend(observers)
 }
 
@@ -310,6 +326,11 @@ pub spec fn Report.is_for_open_round(self, round: Int?, today: Date) -> Bool {
   }
 }
 
+// Whether evidence that comes today is the day's first, or names a new observer.
+pub spec fn Report.is_new_evidence(self, observers: [Name], today: Date) -> Bool {
+  @last_evidence != today or any person in observers { not person.is_in(@observers) }
+}
+
 pub type Ballots = SpecMap<Text, Vote>
 
 // Whether those who have voted make a quorum, and that's everyone unless the round is overdue.
@@ -437,6 +458,7 @@ pub spec fn Report.is_new(self, id: Name, seen: Date, observers: [Name], today: 
     and @past_rounds.is_empty()
     and @splits == 0
     and @timed_from == today
+    and @last_evidence is none
 }
 
 // It has this day of sighting, and is otherwise just as it was.
@@ -446,6 +468,7 @@ pub spec fn Report.is_corrected(self, earlier: Report, seen: Date) -> Bool {
 
 pub spec fn Report.has_recused(self, earlier: Report, member: Name) -> Bool {
   @observers == earlier.observers
+    and @last_evidence == earlier.last_evidence
     and @recused
       == if member.is_in(earlier.recused) { earlier.recused } else { earlier.recused + [member] }
 }
@@ -461,6 +484,7 @@ pub spec fn Report.has_restarted(
     and @ballots.is_empty()
     and @splits == 0
     and @timed_from == today
+    and @last_evidence == today
     and @observers == earlier.observers + more_observers
     and @recused == earlier.recused
     and if earlier.status is :voting and not earlier.ballots.is_empty() {

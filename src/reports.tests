@@ -94,7 +94,7 @@ test "evidence reopens a rejected report, with all of its rounds" {
 
 test "evidence sets a round aside only if somebody has voted in it" {
   var report = report_by("Di")
-  report.add_evidence([], date("2020-02-01"))
+  report.add_evidence([], date("2020-01-31"))
   expect report.open_round() == 1
   report.vote("Ann", :reject)
   report.add_evidence([], date("2020-02-01"))

@@ -188,6 +188,7 @@ pub fn Species.cast(edit self, at: Int, member: Name, vote: Vote, round: Int?, s
   }
 
   claim succeeds == (old self).can_take_ballot(at, member, round, sitting)
+  claim if fails { identical(self, old self) }
   claim if succeeds and (old self).is_settled(sitting) {
     @took_ballot(old self, at, member, vote, sitting) and @is_settled(sitting)
   }
@@ -209,6 +210,7 @@ pub fn Species.cast(edit self, at: Int, member: Name, vote: Vote, round: Int?, s
 
 pub fn Species.recuse(edit self, at: Int, member: Name, sitting: Sitting) {
   claim succeeds == (old self).can_take_recusal(at, member, sitting)
+  claim if fails { identical(self, old self) }
   claim if succeeds and (old self).is_settled(sitting) {
     @took_recusal(old self, at, member, sitting) and @is_settled(sitting)
   }
@@ -223,7 +225,9 @@ pub fn Species.recuse(edit self, at: Int, member: Name, sitting: Sitting) {
 }
 
 pub fn Species.add_evidence(edit self, at: Int, observers: [Name], sitting: Sitting) {
-  claim if (old self).is_settled(sitting) {
+  claim succeeds == (old self).can_take_evidence(at, observers)
+  claim if fails { identical(self, old self) }
+  claim if succeeds and (old self).is_settled(sitting) {
     @took_evidence(old self, at, observers, sitting) and @is_settled(sitting)
   }
 
@@ -729,9 +733,9 @@ pub spec fn Species.voters(self, at: Int, sitting: Sitting) -> [Name] {
   report.voters(@eligible(at, sitting), sitting.voting, @today)
 }
 
-// Nothing has changed who may vote on what.
+// Nothing has changed who may vote on what, and no evidence has come.
 pub spec fn Species.has_conflicts_of(self, earlier: Species) -> Bool {
-  @birds == earlier.birds and @has_people_of(earlier, apart_from: none)
+  @birds == earlier.birds and @has_record_of(earlier, apart_from: none)
 }
 
 // The report here is what the rules of a round make of `earlier`, given these ballots.
@@ -758,11 +762,13 @@ pub spec fn Species.rounds_follow(
   }
 }
 
-// No report has gained an observer or a recusal.
-pub spec fn Species.has_people_of(self, earlier: Species, apart_from: Int?) -> Bool {
+// No report has gained an observer, a recusal or evidence.
+pub spec fn Species.has_record_of(self, earlier: Species, apart_from: Int?) -> Bool {
   @reports.size == earlier.reports.size and every at, report in earlier.reports {
     at == apart_from
-      or (@reports[at].observers == report.observers and @reports[at].recused == report.recused)
+      or (@reports[at].observers == report.observers
+        and @reports[at].recused == report.recused
+        and @reports[at].last_evidence == report.last_evidence)
   }
 }
 
@@ -781,6 +787,10 @@ pub spec fn Species.can_take_ballot(
     and report.status is :voting
     and member.is_in(@voters(at, sitting))
     and report.is_for_open_round(round, @today)
+}
+
+pub spec fn Species.can_take_evidence(self, at: Int, observers: [Name]) -> Bool {
+  @reports.get(at) is some(report) and report.is_new_evidence(observers, @today)
 }
 
 pub spec fn Species.can_take_correction(self, at: Int, seen: Date) -> Bool {
@@ -826,7 +836,7 @@ pub spec fn Species.took_recusal(
 ) -> Bool {
   earlier.reports.get(at) is some(report)
     and @birds == earlier.birds
-    and @has_people_of(earlier, apart_from: at)
+    and @has_record_of(earlier, apart_from: at)
     and @reports[at].has_recused(report, member)
     and @rounds_follow(earlier, sitting, apart_from: none)
 }
@@ -840,7 +850,7 @@ pub spec fn Species.took_evidence(
 ) -> Bool {
   earlier.reports.get(at) is some(report)
     and @birds == earlier.birds
-    and @has_people_of(earlier, apart_from: at)
+    and @has_record_of(earlier, apart_from: at)
     and @reports[at].has_restarted(report, observers, @today)
     and @rounds_follow(earlier, sitting, apart_from: at)
 }
@@ -855,13 +865,13 @@ pub spec fn Species.took_correction(self, earlier: Species, at: Int, seen: Date)
 
 pub spec fn Species.took_merger(self, earlier: Species, reports: [Int], sitting: Sitting) -> Bool {
   @birds.has_merged(earlier.birds, reports)
-    and @has_people_of(earlier, apart_from: none)
+    and @has_record_of(earlier, apart_from: none)
     and @rounds_follow(earlier, sitting, apart_from: none)
 }
 
 pub spec fn Species.took_separation(self, earlier: Species, at: Int, sitting: Sitting) -> Bool {
   @birds.has_separated(earlier.birds, at)
-    and @has_people_of(earlier, apart_from: none)
+    and @has_record_of(earlier, apart_from: none)
     and @rounds_follow(earlier, sitting, apart_from: none)
     and if sitting.reserves.is_empty() { identical(@reports, earlier.reports) }
 }
