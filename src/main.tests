@@ -1139,3 +1139,38 @@ test "a report takes evidence once on the day that it came in, even unreviewed" 
     expect refusals(entries) == "line 3 doesn't count: {repeated_evidence}\n"
   })
 }
+
+// The line that ends standard error when an entry was refused after the standing's day.
+fn day_hint(standing: Str, latest: Str) -> Text {
+  "bird-rounds: the standing is for {standing}, so use --on {latest} "
+    + "to see the day of the latest refused entry\n"
+}
+
+test "a refusal that's after the standing's day is said to be" with scenarios {
+  entries = sighted("R1", "Hoopoe")
+    + accepted("R1", "Ann Bo Cy", "2026-05-02")
+    + accepted("R1", "Di", "2026-05-20")
+  refusal = "bird-rounds: line 5 doesn't count: that report has been decided\n"
+  with_example_rules(() => {
+    change_rules(`"quorum": 3`, `"quorum": 3, "days": 14`)
+    ran = run_command("rules -", input: entries)
+    expect ran.stdout == standing_on("2026-05-02", entries) and ran.exit_code == 1
+    expect status(ran.stdout, "R1") == "in round 1, due 2026-05-15, waiting for Di"
+    expect ran.stderr == refusal + day_hint("2026-05-02", "2026-05-20")
+    later = run_command("rules - --on 2026-05-20", input: entries)
+    expect progress(later.stdout) == ["3-0 (missed by Di)", "accepted"]
+    expect later.stderr == refusal
+  })
+}
+
+test "the day to look at is the latest refused entry's, whatever its line" with scenarios {
+  report = sighted("R1", "Hoopoe")
+  unknown = "doesn't count: no such report has been received\n"
+  with_example_rules(() => {
+    later = report + accepted("R9", "Ann", "2026-06-09") + accepted("R9", "Ann", "2026-05-03")
+    expect run_command("rules -", input: later).stderr
+      == "bird-rounds: line 3 {unknown}bird-rounds: line 2 {unknown}"
+        + day_hint("2026-05-01", "2026-06-09")
+    expect refusals(report + accepted("R9", "Ann Ann")) == "line 2 {unknown}line 3 {unknown}"
+  })
+}
