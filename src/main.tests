@@ -551,7 +551,14 @@ test "refused entries change nothing in the standing, and each is named" (seed: 
       expect run_command("{command} --on {day}", input: history_of(counting))
         == CommandResult { stdout: ran.stdout }
       expect ran.exit_code == if refused == 0 { 0 } else { 1 }
-      expect ran.stderr.count("\n") == refused
+
+      // Standard error is just as it is with --on for the last day, unless that's after the
+      // standing's. Then it goes on to give both days.
+      last_day = lines.map(line => line.date).max() else day
+      on_last_day = run_command("{command} --on {last_day}", input: history_of(lines))
+      expect on_last_day.stderr.count("\n") == refused
+      expect ran.stderr
+        == on_last_day.stderr + if last_day > day { day_hint("{day}", "{last_day}") } else { "" }
     } else {
       expect ran.exit_code == 2 and ran.stdout == ""
       expect ran.stderr.count("\n") == refused + 1
