@@ -38,7 +38,7 @@ pub fn parse(source: [u8]) -> List<Entry> fails InvalidLine {
   entries
 }
 
-pub data Refused { line: Int, reason: Refusal }
+pub data Refused { line: Int, date: Date, reason: Refusal }
 
 pub data Replay {
   committee: Committee,
@@ -113,7 +113,7 @@ pub fn replay(rules: Rules, entries: [Entry], last_day: Date) -> Replay {
 
     committee.advance_to(entry.date) catch _ { panic("the entries are sorted") }
     committee.apply(entry.event) catch reason {
-      refused.push(Refused { line: entry.line, reason })
+      refused.push(Refused { line: entry.line, date: entry.date, reason })
       continue
     }
 

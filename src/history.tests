@@ -6,7 +6,7 @@ fn replayed(source: [u8], last_day: Str = "2020-12-31") -> Replay {
 
 test "a refused entry is listed by its line, and the rest go ahead" {
   replay = replayed("\r\n" + history_json.replace("\n", "\r\n"))
-  expect replay.refused == [Refused { line: 3, reason: :own_sighting }]
+  expect replay.refused == [Refused { line: 3, date: date("2020-05-03"), reason: :own_sighting }]
   expect replay.committee.report(name("R1"))?.status == :accepted
 }
 

@@ -43,6 +43,14 @@ fn name_each(refused: [Refused]) {
   }
 }
 
+// A refusal on a later day can seem to contradict the standing, since time has passed in between.
+fn point_out_later_day(refused: [Refused], standing_day: Date) {
+  if refused.map(entry => entry.date).max() is some(latest) and latest > standing_day {
+    advice = "use --on {latest} to see the day of the latest refused entry"
+    io.print_error("bird-rounds: the standing is for {standing_day}, so {advice}")
+  }
+}
+
 fn ask_for_day(refused: [Refused]) -> u8 {
   name_each(refused)
   reason = if refused.is_empty() { "the history is empty" } else { "no entry counts" }
@@ -64,5 +72,6 @@ fn main() -> u8 {
   io.with_stdout(add => add(output)) catch e { return complain(3, "the output is incomplete: {e}") }
 
   name_each(replay.refused)
+  point_out_later_day(replay.refused, standing.day)
   if replay.refused.is_empty() { 0 } else { 1 }
 }

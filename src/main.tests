@@ -491,6 +491,12 @@ test "evidence on the day of a split doesn't let a ballot leave out its round" w
   })
 }
 
+// The line that ends standard error when an entry was refused after the standing's day.
+fn day_hint(standing: Str, latest: Str) -> Text {
+  "bird-rounds: the standing is for {standing}, so use --on {latest} "
+    + "to see the day of the latest refused entry\n"
+}
+
 test "a refused entry doesn't set the standing's day" with scenarios {
   entries = two_hoopoes() + ballot_by("Ann", "accept", "2062-05-11")
   refusal = "bird-rounds: line 11 doesn't count: that report has been decided\n"
@@ -498,7 +504,7 @@ test "a refused entry doesn't set the standing's day" with scenarios {
     ran = run_command("rules -", input: entries)
     expect ran.stdout.starts_with("Standing at the end of 2026-05-10\n")
     expect_hoopoe(ran.stdout, "On the review list", 2, "leaves 2026-05-11")
-    expect ran.stderr == refusal and ran.exit_code == 1
+    expect ran.stderr == refusal + day_hint("2026-05-10", "2062-05-11") and ran.exit_code == 1
     expect standing_on("2026-05-10", entries) == ran.stdout
     expect run_command("rules - --on 2062-05-11", input: entries) == CommandResult {
       exit_code: 1,
@@ -694,7 +700,7 @@ test "a deadline closes a round before that day's entries" with scenarios {
     expect late.exit_code == 1 and late.stderr == refusal
     expect progress(late.stdout) == ["3-0 (missed by Di)", "accepted"]
     ran = run_command("rules -", input: entries)
-    expect ran.exit_code == 1 and ran.stderr == refusal
+    expect ran.exit_code == 1 and ran.stderr == refusal + day_hint("2026-05-10", "2026-05-16")
     expect ran.stdout.starts_with("Standing at the end of 2026-05-10\n")
     expect status(ran.stdout, "R1") == "in round 1, due 2026-05-15, waiting for Di"
   })
@@ -751,18 +757,20 @@ test "a closed round still names a member who has left and come back" with scena
   })
 }
 
-// What the command says on standard error, when it refuses some of these entries.
-fn refusals(entries: Str) -> Text {
+// What the command says on standard error, when it refuses some of these entries. It has to end
+// with `hint`, which is left out.
+fn refusals(entries: Str, hint: Str = "") -> Text {
   ran = run_command("rules -", input: entries)
-  expect ran.exit_code == 1
-  ran.stderr.replace("bird-rounds: ", "")
+  expect ran.exit_code == 1 and ran.stderr.ends_with(hint)
+  ran.stderr.trim_suffix(hint).replace("bird-rounds: ", "")
 }
 
 test "a round with enough members calls the reserves only once it's overdue" with scenarios {
   entries = hoopoe_accepted_by("Ann Bo")
   with_deadlines(() => {
+    hint = day_hint("2026-05-10", "2026-05-15")
     for round in ["", `,"round":2`] {
-      expect refusals(entries + ballot_by("Gus", "accept", "2026-05-15", round))
+      expect refusals(entries + ballot_by("Gus", "accept", "2026-05-15", round), hint)
         == "line 4 doesn't count: that reserve isn't called to this round\n"
     }
 
@@ -811,14 +819,15 @@ test "reserves work without deadlines" with scenarios {
 }
 
 test "a reserve who isn't free, or has no open round, is refused as a member is" with scenarios {
-  (entries, reason) = each(
-    (twitch("Ann Gus"), "nobody votes on their own sighting"),
-    (twitch() + stands_aside("Gus"), "that member has stood aside from that report"),
-    (hoopoe_accepted_by("Ann Bo Cy Di"), "that report has been decided"),
-    (sighted("R1", "Robin"), "that report needs no review"),
+  (entries, day, reason) = each(
+    (twitch("Ann Gus"), "2026-05-02", "nobody votes on their own sighting"),
+    (twitch() + stands_aside("Gus"), "2026-05-03", "that member has stood aside from that report"),
+    (hoopoe_accepted_by("Ann Bo Cy Di"), "2026-05-10", "that report has been decided"),
+    (sighted("R1", "Robin"), "2026-05-01", "that report needs no review"),
   )
+  hint = if day == "2026-05-10" { "" } else { day_hint(day, "2026-05-10") }
   with_deadlines(() => {
-    expect refusals(entries + ballot_by("Gus", "accept")).ends_with("count: {reason}\n")
+    expect refusals(entries + ballot_by("Gus", "accept"), hint).ends_with("count: {reason}\n")
   })
 }
 
@@ -940,7 +949,7 @@ test "a correction needs a known report, and a day no later than it came in" wit
     + corrected("R9", "2026-05-01", on: "2026-05-10")
     + corrected("R1", "2026-05-02", on: "2026-05-10")
   with_example_rules(() => {
-    expect refusals(entries)
+    expect refusals(entries, day_hint("2026-05-05", "2026-05-10"))
       == "line 3 doesn't count: no such report has been received\n"
         + "line 4 doesn't count: the sighting is later than its report\n"
     output = run_command("rules -", input: entries).stdout
@@ -987,7 +996,8 @@ test "a correction can't change whether a report needs review" with scenarios {
   )
   with_example_rules(() => {
     mended = entries + corrected("R3", seen, on: "2026-05-11")
-    expect refusals(mended).ends_with(": that day would change whether the report needs review\n")
+    expect refusals(mended, day_hint("2026-05-10", "2026-05-11"))
+      .ends_with(": that day would change whether the report needs review\n")
     expect run_command("rules -", input: mended).stdout == standing_on("2026-05-10", entries)
   })
 }
@@ -1008,8 +1018,9 @@ test "a correction is taken if both of its days have the same list" with scenari
 }
 
 test "a day that's too late is refused as that, whatever its list" with scenarios {
+  entries = third_hoopoe("2026-05-02") + corrected("R3", "2026-05-11", on: "2026-05-12")
   with_example_rules(() => {
-    expect refusals(third_hoopoe("2026-05-02") + corrected("R3", "2026-05-11", on: "2026-05-12"))
+    expect refusals(entries, day_hint("2026-05-10", "2026-05-12"))
       == "line 12 doesn't count: the sighting is later than its report\n"
   })
 }
@@ -1145,12 +1156,6 @@ test "a report takes evidence once on the day that it came in, even unreviewed" 
   with_example_rules(() => {
     expect refusals(entries) == "line 3 doesn't count: {repeated_evidence}\n"
   })
-}
-
-// The line that ends standard error when an entry was refused after the standing's day.
-fn day_hint(standing: Str, latest: Str) -> Text {
-  "bird-rounds: the standing is for {standing}, so use --on {latest} "
-    + "to see the day of the latest refused entry\n"
 }
 
 test "a refusal that's after the standing's day is said to be" with scenarios {

@@ -40,6 +40,7 @@ code=0
 "$PROGRAM" rules.json history.jsonl > out_with_refusal 2> errors || code=$?
 expect_equal 'as the exit code' "$code" 1
 expect_equal 'refusal' "$(grep -c "line 340001 doesn't count" errors)" 1
+expect_equal 'hint' "$(grep -c 'the standing is for 2019-12-19, so use --on 9999-12-31 ' errors)" 1
 cmp out out_with_refusal
 
 # The same years with deadlines, where M7 never votes. M5 and M6 are silent on every other report
