@@ -1,12 +1,7 @@
 # Notes
 
 ## Open questions
-- What should a correction do if the species was on the review list on one of the two days, and off
-  it on the other? A corrected report is meant to carry on where it was, but rule 3 would have it
-  judged under the new day's list. For now such a correction is refused, in either direction, so the
-  report keeps its mistaken day until its line is rewritten. To take it, we'd need to know whether an
-  unreviewed report goes to a vote, and what becomes of the rounds and verdict of one that turns out
-  to have needed none.
+None.
 
 ## Rules that must always hold
 1. Nobody's vote counts on their own sighting, or on a report that they've stood aside from,
@@ -36,7 +31,6 @@
 - What Unicode holds to be the same text as a listed mark matches it too: U+1FEF and U+1FFD are
   apostrophes, and U+0149 is an apostrophe and an n.
 - A near miss of a member's name gets no warning. McKay can vote on a sighting by Mc Kay.
-- Entries are taken by date, and those of one day in the order of their lines.
 - A report can't come in before the day of its sighting. A sighting from before the history began
   goes by the list in the rules.
 - A correction changes a report's day of sighting and nothing else about it, whatever its status.

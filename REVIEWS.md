@@ -1,4 +1,6 @@
 # Reviews
+The owner has answered the questions in the two reviews below. The first's 3 and the second's 3, 4 and 7
+were mended, and the rest are settled as built.
 
 ## 2027-01-08, at 654e7d7
 **No bug found.** I tried:

@@ -1186,3 +1186,30 @@ test "the day to look at is the latest refused entry's, whatever its line" with 
     expect refusals(report + accepted("R9", "Ann Ann")) == "line 2 {unknown}line 3 {unknown}"
   })
 }
+
+test "turning deadlines on alters the past, as README.md warns" with scenarios {
+  entries = accepted_hoopoe("R1")
+    + sighted("R2", "Hoopoe")
+    + accepted("R2", "Ann Bo Cy", "2026-05-02")
+    + sighted("R3", "Hoopoe", seen: "2026-06-01", on: "2026-06-01")
+  with_example_rules(() => {
+    before = standing_on("2026-06-01", entries)
+    expect status(before, "R2") == "in round 1, waiting for Di"
+    expect status(before, "R3") == "in round 1, waiting for Ann, Bo, Cy, Di"
+    change_rules(`"quorum": 3`, `"quorum": 3, "days": 14`)
+    after = standing_on("2026-06-01", entries)
+    expect status(after, "R2") == "accepted" and status(after, "R3") == "unreviewed"
+    expect_hoopoe(after, "No longer reviewed", 3, "left 2026-05-17")
+  })
+}
+
+test "a round waits for a new member only if they join before the old one leaves" with scenarios {
+  joins = change_of("join", "Eve", "2026-05-11")
+  leaves = change_of("leave", "Di", "2026-05-11")
+  (changes, expected) =
+    each((joins + leaves, "in round 1, waiting for Eve"), (leaves + joins, "accepted"))
+  with_example_rules(() => {
+    output = standing_on("2026-05-11", hoopoe_accepted_by("Ann Bo Cy") + changes)
+    expect status(output, "R1") == expected
+  })
+}
