@@ -128,7 +128,6 @@ pub proof fn merged_group_has_each(now: Birds, earlier: Birds, reports: [Int]) {
 
   group = range_list(0, now.labels.size)
     .filter(other => now.labels.get(other) == now.labels.get(reports[0]))
-  prove every at in reports { now.labels[at] == now.labels[reports[0]] }
   prove every at in reports { group.has(at) } by { prove range_list(0, now.labels.size)[at] == at }
   pigeonhole(reports, at => at, group)
 }

@@ -133,11 +133,7 @@ pub fn Committee.apply(edit self, event: Event) fails Refusal {
     @species[at].decided_fairly(was, @sitting)
       and (event is :evidence(_) | :correction(_) or @species[at].keeps_verdicts_of(was))
   } by {
-    if succeeds {
-      events_do_no_harm(self, event, old self, at)
-    } else {
-      prove identical(@species[at], was)
-    }
+    if succeeds { events_do_no_harm(self, event, old self, at) }
   }
 
   // Only a correction changes a day of sighting, and it does nothing to the voting.
