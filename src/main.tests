@@ -1213,3 +1213,90 @@ test "a round waits for a new member only if they join before the old one leaves
     expect status(output, "R1") == expected
   })
 }
+
+test "a ruling that takes a report out of its group can be posted twice" with scenarios {
+  entries = sighted("R1", "Hoopoe")
+    + sighted("R2", "Hoopoe")
+    + sighted("R3", "Hoopoe")
+    + entry("same_bird", `"reports":["R1","R2","R3"]`)
+    + entry("different_bird", `"report":"R1"`, "2026-05-02").repeat(2)
+  with_example_rules(() => {
+    output = standing_on("2026-05-02", entries)
+    expect ["R1", "R2", "R3"].map(id => (try row(output, "Reports", id)).get(3))
+      == ["R1", "R2", "R2"]
+  })
+}
+
+test "evidence that names an observer can close a round on another report of the bird"
+    with scenarios {
+  entries = sighted("R1", "Hoopoe")
+    + sighted("R2", "Hoopoe")
+    + one_bird("2026-05-01")
+    + accepted("R2", "Ann Bo Cy", "2026-05-02")
+    + entry("evidence", `"report":"R1","observers":["Di"]`, "2026-05-03")
+  with_example_rules(() => {
+    output = standing_on("2026-05-03", entries)
+    expect row(output, "Reports", "R2") == ["R2", "Hoopoe", "2026-05-01", "R1", "3-0", "accepted"]
+    expect status(output, "R1") == "in round 1, waiting for Ann, Bo, Cy"
+    expect row(output, "On the review list", "Hoopoe") == ["Hoopoe", "1"]
+  })
+}
+
+test "a new reserve is called to a round that had too few voters" with scenarios {
+  entries = sighted("R1", "Hoopoe", `Ann","Bo`)
+    + accepted("R1", "Cy Di", "2026-05-02")
+    + change_of("reserve", "Flo", "2026-05-03")
+    + accepted("R1", "Flo", "2026-05-04")
+  with_example_rules(() => {
+    expect status(standing_on("2026-05-02", entries), "R1")
+      == "in round 1 (too few voters for a quorum)"
+    expect status(standing_on("2026-05-03", entries), "R1") == "in round 1, waiting for Flo"
+    expect progress(standing_on("2026-05-04", entries)) == ["3-0", "accepted"]
+  })
+}
+
+test "a split in the last round doesn't make a ballot name its round" with scenarios {
+  entries = sighted("R1", "Hoopoe")
+    + accepted("R1", "Ann Bo", "2026-05-02")
+    + ballot_by("Cy", "reject", "2026-05-02")
+    + ballot_by("Di", "reject", "2026-05-02")
+  reopened = entries + evidence_for("R1", "2026-05-02") + accepted("R1", "Ann", "2026-05-02")
+  with_example_rules(() => {
+    var rules = json.decode_strict<Rules>(example_rules)
+    rules.voting.rounds.truncate(1)
+    scenarios.write_file("rules", json.encode(rules))
+    expect progress(standing_on("2026-05-02", entries)) == ["2-2", "rejected"]
+    expect progress(standing_on("2026-05-02", reopened))
+      == ["2-2", "in round 2, waiting for Bo, Cy, Di"]
+  })
+}
+
+test "age alone brings a species back, unless restore_below is 0" with scenarios {
+  entries = hoopoes_with_rulings([])
+  with_example_rules(() => {
+    changes = "left 2026-05-03, returned 2031-01-01"
+    expect_hoopoe(standing_on("2040-01-01", entries), "On the review list", 0, changes)
+    change_rules(`"restore_below": 1`, `"restore_below": 0`)
+    expect_hoopoe(standing_on("2040-01-01", entries), "No longer reviewed", 0, "left 2026-05-03")
+  })
+}
+
+test "the JSON gives the change that tomorrow will bring" with scenarios {
+  with_example_rules(() => {
+    ran = run_command("rules - --json", input: hoopoes_with_rulings([]))
+    expect ran.exit_code == 0
+      and ran.stdout.contains(
+        `{"name":"Hoopoe","birds":2,"is_listed":true,"changes":[],`
+          + `"coming_change":{"from":"2026-05-03","is_listed":false,"birds":2}}`
+      )
+  })
+}
+
+test "a sighting with no observer, or a ballot for round 0, can't be read" with scenarios {
+  with_example_rules(() => {
+    expect run_command("rules -", input: sighted("R1", "Hoopoe").replace(`"Ed"`, ""))
+      == failure("line 1: a sighting needs an observer")
+    entries = sighted("R1", "Hoopoe") + ballot_by("Ann", "accept", more: `,"round":0`)
+    expect run_command("rules -", input: entries) == failure(`line 2: "round": must be at least 1`)
+  })
+}
