@@ -6,8 +6,9 @@ import ./names { Name, are_distinct }
 import ./refusals { Refusal }
 import ./reports { Report }
 import ./rules { Counting, Rules }
+import ./sitting { Sitting }
 import ./species {
-  Sitting, Species, last_reserve_closes_nothing, more_members_close_nothing, rounds_do_no_harm,
+  Species, last_reserve_closes_nothing, more_members_close_nothing, rounds_do_no_harm,
   time_does_no_harm,
 }
 

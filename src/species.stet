@@ -4,20 +4,14 @@ part proofs/species, proofs/deadlines
 import time { Date, epoch_day }
 import ./birds { Birds }
 import ./listings { Change, Listing }
-import ./names { Name, are_apart }
+import ./names { Name }
 import ./refusals { Refusal }
 import ./reports {
   Ballots, Eligible, Panel, Report, Vote, empty_round_stays, only_voters_matter,
   settled_report_can_stay, stays_settled, waiting_settles,
 }
 import ./rules { Counting, Voting }
-
-// The committee as it sits today.
-pub data Sitting { members: List<Name>, reserves: List<Name> = [], voting: Voting }
-
-pub fn Sitting.has(self, person: Name) -> Bool {
-  person.is_among(@members) or person.is_among(@reserves)
-}
+import ./sitting { Sitting }
 
 pub type Species {
   pub readonly name: Name,
@@ -685,11 +679,6 @@ pub spec fn Species.is_coming(self, change: Change?, counting: Counting) -> Bool
     and coming.is_listed != @is_listed()
     and coming.birds == recent_birds(@reports, @birds, tomorrow.year, counting)
 }
-
-pub spec fn Sitting.people(self) -> [Name] { @members + @reserves }
-
-// Nobody is named twice.
-pub spec fn Sitting.is_valid(self) -> Bool { are_apart(@members, @reserves) }
 
 // Whether this person is an observer on any report of this report's bird.
 pub spec fn Species.saw_bird(self, at: Int, person: Name) -> Bool {

@@ -6,7 +6,8 @@ import ./listings { Change }
 import ./names { Name }
 import ./reports { Report, Round, Status, voters_have_voted_or_owe }
 import ./rules { Counting, Voting }
-import ./species { Sitting, Species, recent_birds }
+import ./sitting { Sitting }
+import ./species { Species, recent_birds }
 
 pub data Standing {
   day: Date,
