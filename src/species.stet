@@ -1,4 +1,5 @@
 // One species: its reports, the birds that they add up to, and its place on the review list.
+part species/voters, species/rounds
 part proofs/species, proofs/deadlines
 
 import time { Date, epoch_day }
@@ -80,97 +81,6 @@ pub fn Species.add_report(edit self, id: Name, seen: Date, observers: [Name]) ->
   }
 
   @reports.size - 1
-}
-
-// The members and reserves who aren't an observer on any report of this report's bird.
-pub fn Species.panel(self, at: Int, sitting: Sitting) -> Panel {
-  claim result.members == @impartial(at, sitting.members)
-  claim result.reserves == @impartial(at, sitting.reserves)
-
-  same_bird = @birds.reports_with(at)
-  prove every person: Name {
-    @saw_bird(at, person) == same_bird.any(other => person.is_among(@reports[other].observers))
-  } by {
-    prove every other in 0..@reports.size { same_bird.has(other) == @birds.are_same(at, other) }
-  }
-
-  Panel {
-    members: @without_observers(sitting.members, same_bird),
-    reserves: @without_observers(sitting.reserves, same_bird),
-  }
-}
-
-fn Species.without_observers(self, people: [Name], reports: [Int]) -> List<Name> {
-  people.filter(person => not reports.any(other => person.is_among(@reports[other].observers)))
-}
-
-// Settles every report of this report's bird, since they share a panel.
-fn Species.settle_bird(edit self, at: Int, sitting: Sitting) {
-  claim @has_news and @has_conflicts_of(old self)
-  claim every other, earlier in old @reports {
-    if @birds.are_same(at, other) {
-      not sitting.is_valid() or @follows(other, earlier, SpecMap.of(earlier.ballots), sitting)
-    } else {
-      identical(@reports[other], earlier)
-    }
-  }
-
-  panel = @panel(at, sitting)
-  same_bird = @birds.reports_with(at)
-  for done, other in same_bird {
-    invariant @has_conflicts_of(old self)
-    invariant every index, earlier in old @reports {
-      if same_bird[..done].has(index) {
-        not sitting.is_valid()
-          or @reports[index].follows(
-            earlier,
-            SpecMap.of(earlier.ballots),
-            earlier.eligible(panel.members, panel.reserves),
-            sitting.voting,
-            @today,
-          )
-      } else {
-        identical(@reports[index], earlier)
-      }
-    }
-
-    @reports[other].settle(panel, sitting.voting, @today)
-  }
-
-  prove every other in same_bird {
-    @eligible(other, sitting) == (old @reports)[other].eligible(panel.members, panel.reserves)
-  } by {
-    prove every person: Name { @saw_bird(other, person) == (old self).saw_bird(at, person) }
-    same_panel(self, other, old self, at, sitting)
-  }
-
-  @has_news = true
-}
-
-// Call this when the members or the reserves have changed.
-pub fn Species.settle_all(edit self, sitting: Sitting) {
-  claim @has_conflicts_of(old self)
-  claim if sitting.is_valid() {
-    @rounds_follow(old self, sitting, apart_from: none) and @is_settled(sitting)
-  }
-
-  for at in 0..@reports.size {
-    invariant @has_conflicts_of(old self)
-    invariant not sitting.is_valid() or every other, earlier in old @reports {
-      @follows(other, earlier, SpecMap.of(earlier.ballots), sitting)
-        or (other >= at and identical(@reports[other], earlier))
-    }
-
-    spec before = self
-    if @reports[at].status is :voting { @settle_bird(at, sitting) }
-    prove every other in 0..@reports.size {
-      @eligible(other, sitting) == before.eligible(other, sitting)
-    } by {
-      same_panel(self, other, before, other, sitting)
-    }
-
-    proof settled_report_can_stay(@reports[at], @eligible(at, sitting), sitting.voting, @today)
-  }
 }
 
 pub fn Species.cast(edit self, at: Int, member: Name, vote: Vote, round: Int?, sitting: Sitting) {
@@ -521,8 +431,6 @@ pub fn Species.advance_to(edit self, day: Date, sitting: Sitting, counting: Coun
   proof if was_in_order { one_stretch(self, self, before, old self, sitting, counting) }
 }
 
-// The rest of this file defines the words that claims use.
-
 // Once a day has begun, nothing changes the list that was in force on it.
 pub spec fn Species.keeps_past_of(self, earlier: Species) -> Bool {
   every day: Date {
@@ -680,87 +588,6 @@ pub spec fn Species.is_coming(self, change: Change?, counting: Counting) -> Bool
     and coming.birds == recent_birds(@reports, @birds, tomorrow.year, counting)
 }
 
-// Whether this person is an observer on any report of this report's bird.
-pub spec fn Species.saw_bird(self, at: Int, person: Name) -> Bool {
-  any other, report in @reports {
-    @birds.labels.get(other) == @birds.labels.get(at) and person.is_in(report.observers)
-  }
-}
-
-pub spec fn Species.impartial(self, at: Int, people: [Name]) -> [Name] {
-  people.filter(person => not @saw_bird(at, person))
-}
-
-// Whether this person didn't see the report's bird, and hasn't stood aside from it.
-spec fn Species.is_free(self, at: Int, person: Name) -> Bool {
-  not @saw_bird(at, person) and @reports.get(at) is some(its) and not person.is_in(its.recused)
-}
-
-// The members and the reserves who are free to vote on the report.
-pub spec fn Species.eligible(self, at: Int, sitting: Sitting) -> Eligible {
-  claim if sitting.is_valid() { result.is_valid() }
-  claim every person: Name {
-    result.members.has(person) == (sitting.members.has(person) and @is_free(at, person))
-  }
-
-  claim every person: Name {
-    result.reserves.has(person) == (sitting.reserves.has(person) and @is_free(at, person))
-  }
-
-  report = @reports.get(at) else return Eligible { members: [], reserves: [] }
-  report.eligible(@impartial(at, sitting.members), @impartial(at, sitting.reserves))
-}
-
-// Those members, and those of the reserves who are called today.
-pub spec fn Species.voters(self, at: Int, sitting: Sitting) -> [Name] {
-  claim if sitting.is_valid() { result.all_distinct(voter => voter.key) }
-  claim every voter in result {
-    (sitting.members.has(voter) or sitting.reserves.has(voter)) and @is_free(at, voter)
-  }
-
-  report = @reports.get(at) else return []
-  report.voters(@eligible(at, sitting), sitting.voting, @today)
-}
-
-// Nothing has changed who may vote on what, and no evidence has come.
-pub spec fn Species.has_conflicts_of(self, earlier: Species) -> Bool {
-  @birds == earlier.birds and @has_record_of(earlier, apart_from: none)
-}
-
-// The report here is what the rules of a round make of `earlier`, given these ballots.
-pub spec fn Species.follows(
-  self,
-  at: Int,
-  earlier: Report,
-  ballots: Ballots,
-  sitting: Sitting,
-) -> Bool {
-  @reports.get(at) is some(report)
-    and report.follows(earlier, ballots, @eligible(at, sitting), sitting.voting, @today)
-}
-
-// So is each of `earlier`'s reports, given the ballots that it had.
-pub spec fn Species.rounds_follow(
-  self,
-  earlier: Species,
-  sitting: Sitting,
-  apart_from: Int?,
-) -> Bool {
-  every at, report in earlier.reports {
-    at == apart_from or @follows(at, report, SpecMap.of(report.ballots), sitting)
-  }
-}
-
-// No report has gained an observer, a recusal or evidence.
-pub spec fn Species.has_record_of(self, earlier: Species, apart_from: Int?) -> Bool {
-  @reports.size == earlier.reports.size and every at, report in earlier.reports {
-    at == apart_from
-      or (@reports[at].observers == report.observers
-        and @reports[at].recused == report.recused
-        and @reports[at].last_evidence == report.last_evidence)
-  }
-}
-
 pub spec fn Species.can_take_recusal(self, at: Int, member: Name, sitting: Sitting) -> Bool {
   @reports.get(at) is some(report) and report.status is :voting and member.is_in(sitting.people())
 }
@@ -869,13 +696,6 @@ pub spec fn Species.took_separation(self, earlier: Species, at: Int, sitting: Si
 pub spec fn Species.has_waited(self, earlier: Species, sitting: Sitting) -> Bool {
   @has_conflicts_of(earlier) and every at, was in earlier.reports {
     @reports[at].has_waited(was, earlier.eligible(at, sitting), sitting.voting, @today)
-  }
-}
-
-// Each open round has only its voters' ballots, and can't be closed yet.
-pub spec fn Species.is_settled(self, sitting: Sitting) -> Bool {
-  sitting.is_valid() and every at, report in @reports {
-    report.is_settled(@eligible(at, sitting), sitting.voting, @today)
   }
 }
 
