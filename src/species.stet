@@ -1,5 +1,11 @@
 // One species: its reports, the birds that they add up to, and its place on the review list.
-part species/voters, species/rounds, species/entries, species/counting, species/review_list
+part species/voters       // who may vote on a report
+part species/rounds       // closing the rounds that are complete
+part species/entries      // what each kind of entry does
+part species/counting     // how many birds there are
+part species/review_list  // leaving the list and returning to it
+part species/deadlines    // closing overdue rounds as time passes
+part species/fairness     // what the claims mean by a fair verdict
 part proofs/species, proofs/deadlines
 
 import time { Date, epoch_day }
@@ -54,79 +60,6 @@ pub fn Species.new(name: Name, is_common: Bool, today: Date) -> Species {
   Species { name, is_common, today, listing: Listing.new(not is_common) }
 }
 
-// The first day on which a deadline closes a round, if nothing more happens.
-fn Species.next_closing_day(self, voting: Voting) -> Date? {
-  claim every day: Date {
-    (result is some(first) and first <= day)
-      == any report in @reports { report.closes_by(day, voting) }
-  }
-
-  if voting.days is none { return none }
-  @reports.filter_map(report => report.closing_day(voting)).min()
-}
-
-fn Species.close_overdue_rounds(edit self, sitting: Sitting) {
-  claim @has_news and @has_conflicts_of(old self)
-  claim every at in 0..@reports.size { @meets_deadline(at, old self, sitting) }
-
-  for at in 0..@reports.size {
-    invariant @has_conflicts_of(old self)
-    invariant every other, was in old @reports {
-      if other < at {
-        @meets_deadline(other, old self, sitting)
-      } else {
-        identical(@reports[other], was)
-      }
-    }
-
-    if @reports[at].closing_day(sitting.voting) == @today {
-      panel = @panel(at, sitting)
-      proof same_panel(self, at, old self, at, sitting)
-      @reports[at].settle(panel, sitting.voting, @today)
-    }
-  }
-
-  @has_news = true
-}
-
-// Stops on each day that a deadline closes a round, once that day's list is settled. So a verdict
-// counts from the next day, however long it is until the next entry.
-pub fn Species.advance_to(edit self, day: Date, sitting: Sitting, counting: Counting) {
-  require day >= @today
-
-  spec was_in_order = (old self).is_settled(sitting) and (old self).is_up_to_date(counting)
-  claim @today == day and @keeps_past_of(old self) and @has_conflicts_of(old self)
-  claim if sitting.voting.days is none { identical(@reports, old @reports) }
-
-  // Each deadline and each change to the list falls on its own day, wherever time stops.
-  claim if was_in_order {
-    @has_waited(old self, sitting) and @follows_counts_since(old self, sitting.voting, counting)
-  }
-
-  claim if was_in_order { @is_settled(sitting) and @is_up_to_date(counting) }
-  claim if was_in_order and day > old @today { @has_birds_if_unlisted(counting) }
-
-  proof if was_in_order { no_time_yet(self, sitting, counting) }
-  while @next_closing_day(sitting.voting) is some(closing_day) and closing_day <= day {
-    invariant old @today <= @today <= day
-      and @keeps_past_of(old self)
-      and @has_conflicts_of(old self)
-    invariant if was_in_order { @has_kept_time(old self, sitting, counting) }
-
-    spec before = self
-    @pass_days(closing_day, counting)
-    spec passed = self
-    @close_overdue_rounds(sitting)
-    proof if was_in_order {
-      one_stretch(self, passed, before, old self, sitting, counting)
-    }
-  }
-
-  spec before = self
-  @pass_days(day, counting)
-  proof if was_in_order { one_stretch(self, self, before, old self, sitting, counting) }
-}
-
 pub spec fn Species.is_same_species(self, earlier: Species) -> Bool {
   @name == earlier.name and @is_common == earlier.is_common
 }
@@ -139,100 +72,4 @@ pub spec fn Species.keeps_reports_of(self, earlier: Species) -> Bool {
 // No report's day of sighting has changed.
 pub spec fn Species.keeps_days_of(self, earlier: Species) -> Bool {
   every at, report in earlier.reports { @reports.get(at)?.seen == report.seen }
-}
-
-// The same where deadlines have closed rounds since `earlier`. Each day goes by the reports as they
-// stood the night before.
-pub spec fn Species.follows_counts_since(
-  self,
-  earlier: Species,
-  voting: Voting,
-  counting: Counting,
-) -> Bool {
-  opaque
-
-  every eve: Date {
-    every day: Date {
-      if earlier.today <= eve and day <= @today and epoch_day(day) == epoch_day(eve) + 1 {
-        @follows_count(reports_on(eve, earlier.reports, @reports, voting), eve, day, counting)
-      }
-    }
-  }
-}
-
-// A report is as it was `earlier` until its closing day, and as it is `later` from then on.
-spec fn reports_on(day: Date, earlier: [Report], later: [Report], voting: Voting) -> [Report] {
-  range_list(0, min(earlier.size, later.size))
-    .map(at => if earlier[at].closes_by(day, voting) { later[at] } else { earlier[at] })
-}
-
-// Each report is what time alone makes of `earlier`'s.
-pub spec fn Species.has_waited(self, earlier: Species, sitting: Sitting) -> Bool {
-  @has_conflicts_of(earlier) and every at, was in earlier.reports {
-    @reports[at].has_waited(was, earlier.eligible(at, sitting), sitting.voting, @today)
-  }
-}
-
-// What follows rules out harm. It's worded without `voters` or `follows`, so as not to share a
-// mistake in them.
-
-// Nobody who saw this report's bird has a ballot on it.
-spec fn Species.has_no_own_vote(self, at: Int) -> Bool {
-  @reports.get(at) is some(report) and every other, label in @birds.labels {
-    label != @birds.labels[at]
-      or every observer in @reports[other].observers { not report.ballots.has(observer.key) }
-  }
-}
-
-spec fn Species.needs_reserves(self, at: Int, sitting: Sitting) -> Bool {
-  report = @reports.get(at) else return false
-  able =
-    sitting.members.count(member => not @saw_bird(at, member) and not member.is_in(report.recused))
-  able < sitting.voting.quorum or report.is_overdue(sitting.voting, @today)
-}
-
-// Nor does anybody who isn't a member, but for reserves if it's short of members or overdue.
-pub spec fn Species.is_clean(self, at: Int, sitting: Sitting) -> Bool {
-  @has_no_own_vote(at) and every key, _ in @reports[at].ballots {
-    (any member in sitting.members { member.key == key })
-      or (@needs_reserves(at, sitting) and any reserve in sitting.reserves { reserve.key == key })
-  }
-}
-
-// Its ballots are clean, they make a quorum, and no member was passed over without a reason.
-spec fn Species.is_fair(self, at: Int, sitting: Sitting) -> Bool {
-  report = @reports.get(at) else return false
-  @is_clean(at, sitting)
-    and report.ballots.size >= sitting.voting.quorum
-    and every member in sitting.members {
-      report.ballots.has(member.key)
-        or member.is_in(report.recused)
-        or @saw_bird(at, member)
-        or report.is_overdue(sitting.voting, @today)
-    }
-}
-
-pub spec fn Species.decided_fairly(self, earlier: Species, sitting: Sitting) -> Bool {
-  every at, was in earlier.reports {
-    if was.status is :voting and @reports.get(at) is some(report) and report.status is not :voting {
-      @is_fair(at, sitting)
-    }
-  }
-}
-
-pub spec fn Species.keeps_verdicts_of(self, earlier: Species) -> Bool {
-  every at, was in earlier.reports {
-    was.status is :voting or (@reports.get(at) is some(report) and identical(report, was))
-  }
-}
-
-// Every report has the status, rounds, ballots and due date that it had.
-pub spec fn Species.keeps_voting_of(self, earlier: Species) -> Bool {
-  every at, was in earlier.reports {
-    @reports.get(at) is some(report)
-      and report.status == was.status
-      and report.past_rounds == was.past_rounds
-      and identical(report.ballots, was.ballots)
-      and report.timed_from == was.timed_from
-  }
 }
