@@ -1,4 +1,5 @@
 // Which of a species' reports are of the same bird. Reports go by their positions.
+part proofs/birds
 
 pub type Birds {
   // One for each report. Two reports are of the same bird if they have the same label.
@@ -113,21 +114,4 @@ pub spec fn Birds.has_separated(self, earlier: Birds, report: Int) -> Bool {
         == if a == report or b == report { a == b } else { label_of_a == label_of_b }
     }
   }
-}
-
-// How many reports there are of this one's bird.
-pub spec fn Birds.size_of_group(self, report: Int) -> Int {
-  range_list(0, @labels.size).count(other => @labels.get(other) == @labels.get(report))
-}
-
-pub proof fn merged_group_has_each(now: Birds, earlier: Birds, reports: [Int]) {
-  require now.has_merged(earlier, reports), reports.size > 0, reports.all_distinct(at => at)
-  require every at in reports { 0 <= at < earlier.labels.size }
-
-  claim now.size_of_group(reports[0]) >= reports.size
-
-  group = range_list(0, now.labels.size)
-    .filter(other => now.labels.get(other) == now.labels.get(reports[0]))
-  prove every at in reports { group.has(at) } by { prove range_list(0, now.labels.size)[at] == at }
-  pigeonhole(reports, at => at, group)
 }

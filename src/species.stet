@@ -6,7 +6,7 @@ part species/counting     // how many birds there are
 part species/review_list  // leaving the list and returning to it
 part species/deadlines    // closing overdue rounds as time passes
 part species/fairness     // what the claims mean by a fair verdict
-part proofs/species, proofs/deadlines
+part proofs/rounds, proofs/counting, proofs/deadlines, proofs/fairness
 
 import time { Date, epoch_day }
 import ./birds { Birds }

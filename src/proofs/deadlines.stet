@@ -31,16 +31,6 @@ proof fn no_time_yet(species: Species, sitting: Sitting, counting: Counting) {
   claim species.has_kept_time(species, sitting, counting)
 }
 
-proof fn same_eligible(now: Species, earlier: Species, sitting: Sitting) {
-  require now.has_conflicts_of(earlier)
-
-  claim every at in 0..now.reports.size {
-    now.eligible(at, sitting) == earlier.eligible(at, sitting)
-  } by {
-    same_panel(now, at, earlier, at, sitting)
-  }
-}
-
 // From `before`, days with no closing go by to give `passed`, and that day's rounds close.
 proof fn one_stretch(
   now: Species,
@@ -152,30 +142,5 @@ proof fn list_over_stretch(
       prove identical(reports, passed.reports)
       prove passed.follows_count(reports, eve, day, counting)
     }
-  }
-}
-
-proof fn verdicts_only_add_birds(now: Species, earlier: Species, counting: Counting) {
-  require now.birds == earlier.birds, now.keeps_verdicts_of(earlier)
-
-  spec labels = SpecSet.of(earlier.standing_labels(counting))
-  spec more = SpecSet.of(now.standing_labels(counting))
-  claim labels.size() <= more.size()
-
-  prove every label in labels.keys() { more.keys().has(label) }
-  pigeonhole(labels.keys(), label => label, more.keys())
-}
-
-// A verdict that time brings is as fair as any other, and time undoes none.
-pub proof fn time_does_no_harm(now: Species, earlier: Species, sitting: Sitting) {
-  require now.has_waited(earlier, sitting), sitting.is_valid()
-
-  claim now.decided_fairly(earlier, sitting) and now.keeps_verdicts_of(earlier)
-
-  same_eligible(now, earlier, sitting)
-  prove every at, was in earlier.reports {
-    if was.status is :voting and now.reports[at].status is not :voting { now.is_fair(at, sitting) }
-  } by {
-    voters_are_clean(now, at, sitting)
   }
 }

@@ -1,4 +1,4 @@
-// Lemmas for the claims in species.stet and the modules above it.
+// Lemmas for the claims about who may vote, and that an entry leaves every round settled.
 part of species
 
 // A panel depends only on who saw the bird.
@@ -6,6 +6,16 @@ proof fn same_panel(a: Species, at: Int, b: Species, other: Int, sitting: Sittin
   claim if every person: Name { a.saw_bird(at, person) == b.saw_bird(other, person) } {
     a.impartial(at, sitting.members) == b.impartial(other, sitting.members)
       and a.impartial(at, sitting.reserves) == b.impartial(other, sitting.reserves)
+  }
+}
+
+proof fn same_eligible(now: Species, earlier: Species, sitting: Sitting) {
+  require now.has_conflicts_of(earlier)
+
+  claim every at in 0..now.reports.size {
+    now.eligible(at, sitting) == earlier.eligible(at, sitting)
+  } by {
+    same_panel(now, at, earlier, at, sitting)
   }
 }
 
@@ -154,128 +164,4 @@ pub proof fn last_reserve_closes_nothing(
   claim species.is_settled(sitting)
 
   more_voters_close_nothing(species, sitting, species, was_sitting)
-}
-
-// The rules of a round give only fair verdicts, and leave a decided report alone.
-pub proof fn rounds_do_no_harm(now: Species, earlier: Species, sitting: Sitting) {
-  require sitting.is_valid()
-
-  claim every at, was in earlier.reports {
-    every ballots: Ballots {
-      if now.follows(at, was, ballots, sitting) {
-        if was.status is :voting {
-          now.reports[at].status is :voting or now.is_fair(at, sitting)
-        } else {
-          identical(now.reports[at], was)
-        }
-      }
-    }
-  }
-}
-
-// A voter didn't see the bird, and is a member, or a reserve who's needed.
-pub proof fn voters_are_clean(species: Species, at: Int, sitting: Sitting) {
-  about species.is_clean(at, sitting)
-
-  require 0 <= at < species.reports.size
-  require every key, _ in species.reports[at].ballots {
-    any voter in species.voters(at, sitting) { voter.key == key }
-  }
-
-  claim species.is_clean(at, sitting)
-
-  prove every voter in species.voters(at, sitting) {
-    not species.saw_bird(at, voter)
-      and (sitting.members.has(voter)
-        or (sitting.reserves.has(voter) and species.needs_reserves(at, sitting)))
-  } by {
-    count_eligible(species, at, sitting.members)
-  }
-}
-
-proof fn count_eligible(species: Species, at: Int, members: [Name]) {
-  require 0 <= at < species.reports.size
-
-  spec report = species.reports[at]
-  claim report.allowed(species.impartial(at, members)).size == members.count(
-    member => not species.saw_bird(at, member) and not member.is_in(report.recused)
-  )
-
-  if members.size > 0 { count_eligible(species, at, members[..members.size - 1]) }
-}
-
-// The birds that are recent in any year since a removal are among those that uphold it.
-proof fn recent_birds_uphold(species: Species, left: Date, year: Int, counting: Counting) {
-  require left.year <= year
-
-  claim if recent_birds(species.reports, species.birds, year, counting) >= counting.remove_at {
-    species.upholds_removal(left, counting)
-  }
-
-  recent = Years { first: year - counting.years + 1, last: year }
-  wider = Years { first: left.year - counting.years + 1, last: none }
-  labels = range_list(0, species.reports.size)
-    .filter(at => stands_for_bird(species.reports, species.birds, at, wider, counting))
-    .map(at => species.birds.labels[at])
-  prove every at in 0..species.reports.size {
-    if is_counted(species.reports, at, recent, counting) { labels.has(species.birds.labels[at]) }
-  } by {
-    first_of_bird(species, at, wider, counting)
-  }
-
-  at_most_one_for_each_label(species, recent, labels, counting)
-}
-
-// A bird with a report that counts has one that stands for it.
-proof fn first_of_bird(species: Species, at: Int, years: Years, counting: Counting) {
-  require is_counted(species.reports, at, years, counting)
-  decreases at
-
-  claim any first in 0..=at {
-    stands_for_bird(species.reports, species.birds, first, years, counting)
-      and species.birds.labels[first] == species.birds.labels[at]
-  }
-
-  earlier = range_list(0, at).first_where(other => {
-    is_counted(species.reports, other, years, counting)
-      and species.birds.labels[other] == species.birds.labels[at]
-  })
-
-  if earlier is some(other) { first_of_bird(species, other, years, counting) }
-}
-
-// No more birds are counted than there are labels for the reports that count.
-proof fn at_most_one_for_each_label(
-  species: Species,
-  years: Years,
-  labels: [Int],
-  counting: Counting,
-) {
-  require every at in 0..species.reports.size {
-    if is_counted(species.reports, at, years, counting) { labels.has(species.birds.labels[at]) }
-  }
-
-  claim birds_in(species.reports, species.birds, years, counting) <= labels.size
-
-  firsts = range_list(0, species.reports.size)
-    .filter(at => stands_for_bird(species.reports, species.birds, at, years, counting))
-  pigeonhole(firsts, at => species.birds.labels.get(at) else 0, labels)
-}
-
-// The birds that uphold a removal are different ones, and their reports stand.
-proof fn removal_has_its_birds(species: Species, counting: Counting) {
-  claim if species.is_listed()
-      == species.belongs_on_list(species.today, species.today.year, counting) {
-    species.has_birds_if_unlisted(counting)
-  }
-
-  if species.listing.off_since(species.today) is some(left) {
-    years = Years { first: left.year - counting.years + 1, last: none }
-    at_most_one_for_each_label(
-      species,
-      years,
-      SpecSet.of(species.standing_labels(counting)).keys(),
-      counting,
-    )
-  }
 }
