@@ -96,7 +96,7 @@ pub fn Committee.advance_to(edit self, day: Date) fails Refusal {
   claim @species.size == old @species.size
   claim every at, each in @species { each.keeps_past_of((old @species)[at]) }
   claim every at, earlier in old @species {
-    @species[at].follows_counts_since(earlier, @sitting.voting, @counting)
+    @species[at].list_is_right_across_deadlines(earlier, @sitting.voting, @counting)
   }
 
   // No day begins with a species off the list on the strength of one bird counted twice, or of an
@@ -177,7 +177,7 @@ pub fn Committee.apply(edit self, event: Event) fails Refusal {
       @species[at.species].separate(at.report, @sitting)
     }
     :join(change) => @add_member(change.member)
-    :leave(change) => @remove_member(change.member)
+    :leave(change) => @remove_member_or_reserve(change.member)
     :reserve(change) => @add_reserve(change.member)
   }
 }
@@ -247,7 +247,7 @@ fn Committee.add_reserve(edit self, person: Name) {
   }
 }
 
-fn Committee.remove_member(edit self, member: Name) {
+fn Committee.remove_member_or_reserve(edit self, member: Name) {
   claim succeeds == member.is_in((old @sitting).people())
   claim if succeeds { @took_departure(member, old self) } else { identical(self, old self) }
 
@@ -376,7 +376,7 @@ spec fn Committee.has_settled_all(self, earlier: Committee) -> Bool {
   identical(@places, earlier.places)
     and @species.size == earlier.species.size
     and every at, was in earlier.species {
-      @species[at].has_conflicts_of(was)
+      @species[at].has_same_conflicts_and_evidence(was)
         and @species[at].rounds_follow(was, @sitting, apart_from: none)
     }
 }

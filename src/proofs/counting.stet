@@ -6,7 +6,7 @@ proof fn recent_birds_uphold(species: Species, left: Date, year: Int, counting: 
   require left.year <= year
 
   claim if recent_birds(species.reports, species.birds, year, counting) >= counting.remove_at {
-    species.upholds_removal(left, counting)
+    upholding_birds(species.reports, species.birds, left, counting) >= counting.remove_at
   }
 
   recent = Years { first: year - counting.years + 1, last: year }

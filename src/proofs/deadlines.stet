@@ -19,7 +19,7 @@ spec fn Species.meets_deadline(self, at: Int, earlier: Species, sitting: Sitting
 // What holds each time that `advance_to` stops.
 spec fn Species.has_kept_time(self, start: Species, sitting: Sitting, counting: Counting) -> Bool {
   @has_waited(start, sitting)
-    and @follows_counts_since(start, sitting.voting, counting)
+    and @list_is_right_across_deadlines(start, sitting.voting, counting)
     and @is_settled(sitting)
     and @is_up_to_date(counting)
     and (@today == start.today or @has_birds_if_unlisted(counting))
@@ -44,7 +44,7 @@ proof fn one_stretch(
   require before.has_kept_time(start, sitting, counting)
   require identical(passed.reports, before.reports), passed.birds == before.birds
   require passed.keeps_past_of(before), passed.is_same_species(before)
-  require passed.follows_counts_after(before.today, counting)
+  require passed.list_is_right_while_quiet(before.today, counting)
   require passed.today == before.today or passed.has_birds_if_unlisted(counting)
   require passed.today > before.today or passed.is_listed() == before.is_listed()
   require every report in before.reports {
@@ -54,7 +54,7 @@ proof fn one_stretch(
   }
 
   require now.today == passed.today, now.listing == passed.listing, now.is_same_species(passed)
-  require now.has_conflicts_of(passed), now.is_up_to_date(counting)
+  require now.has_same_conflicts_and_evidence(passed), now.is_up_to_date(counting)
   require every at in 0..passed.reports.size { now.meets_deadline(at, passed, sitting) }
 
   claim now.has_kept_time(start, sitting, counting)
@@ -106,8 +106,8 @@ proof fn list_over_stretch(
   voting: Voting,
   counting: Counting,
 ) {
-  require before.follows_counts_since(start, voting, counting), before.today <= now.today
-  require passed.follows_counts_after(before.today, counting), passed.keeps_past_of(before)
+  require before.list_is_right_across_deadlines(start, voting, counting), before.today <= now.today
+  require passed.list_is_right_while_quiet(before.today, counting), passed.keeps_past_of(before)
   require identical(passed.reports, before.reports)
   require now.today == passed.today, now.listing == passed.listing
   require now.birds == passed.birds, passed.birds == before.birds
@@ -125,22 +125,27 @@ proof fn list_over_stretch(
     was.closes_by(before.today, voting) or identical(before.reports[at], was)
   }
 
-  claim now.follows_counts_since(start, voting, counting)
+  claim now.list_is_right_across_deadlines(start, voting, counting)
 
   prove every eve: Date {
     every day: Date {
       if start.today <= eve and day <= now.today and epoch_day(day) == epoch_day(eve) + 1 {
-        now.follows_count(reports_on(eve, start.reports, now.reports, voting), eve, day, counting)
+        now.list_is_right_for_day(
+          reports_on(eve, start.reports, now.reports, voting),
+          eve,
+          day,
+          counting,
+        )
       }
     }
   } by {
     reports = reports_on(eve, start.reports, now.reports, voting)
     if day <= before.today {
       prove identical(reports, reports_on(eve, start.reports, before.reports, voting))
-      prove before.follows_count(reports, eve, day, counting)
+      prove before.list_is_right_for_day(reports, eve, day, counting)
     } else {
       prove identical(reports, passed.reports)
-      prove passed.follows_count(reports, eve, day, counting)
+      prove passed.list_is_right_for_day(reports, eve, day, counting)
     }
   }
 }

@@ -10,7 +10,7 @@ proof fn same_panel(a: Species, at: Int, b: Species, other: Int, sitting: Sittin
 }
 
 proof fn same_eligible(now: Species, earlier: Species, sitting: Sitting) {
-  require now.has_conflicts_of(earlier)
+  require now.has_same_conflicts_and_evidence(earlier)
 
   claim every at in 0..now.reports.size {
     now.eligible(at, sitting) == earlier.eligible(at, sitting)
@@ -92,7 +92,7 @@ proof fn new_report_is_settled(now: Species, earlier: Species, sitting: Sitting)
 // A day of sighting has no bearing on who votes, or on when a round closes.
 proof fn corrected_report_is_settled(now: Species, earlier: Species, sitting: Sitting) {
   require earlier.is_settled(sitting), now.today == earlier.today
-  require now.has_conflicts_of(earlier), now.keeps_voting_of(earlier)
+  require now.has_same_conflicts_and_evidence(earlier), now.keeps_voting_of(earlier)
 
   claim now.is_settled(sitting)
 

@@ -25,7 +25,8 @@ pub fn Species.bird_count(self, year: Int, counting: Counting) -> Size {
 // from the first that counted on the day that it left, so age alone never undoes one.
 fn Species.is_removal_undone(self, counting: Counting) -> Bool {
   claim result
-    == (@listing.off_since(@today) is some(left) and not @upholds_removal(left, counting))
+    == (@listing.off_since(@today) is some(left)
+      and upholding_birds(@reports, @birds, left, counting) < counting.remove_at)
 
   left = @listing.off_since(@today) else return false
   upholding = @reports.map(report => {
@@ -39,15 +40,10 @@ pub spec fn recent_birds(reports: [Report], birds: Birds, year: Int, counting: C
   birds_in(reports, birds, Years { first: year - counting.years + 1, last: year }, counting)
 }
 
-// Whether there are `remove_at` birds over every year from the first that counted on the day
-// `left`.
-spec fn uphold_removal(reports: [Report], birds: Birds, left: Date, counting: Counting) -> Bool {
-  years = Years { first: left.year - counting.years + 1, last: none }
-  birds_in(reports, birds, years, counting) >= counting.remove_at
-}
-
-pub spec fn Species.upholds_removal(self, left: Date, counting: Counting) -> Bool {
-  uphold_removal(@reports, @birds, left, counting)
+// The birds over every year from the first that counted on the day `left`. A removal on that day
+// stands while there are `remove_at` of them.
+spec fn upholding_birds(reports: [Report], birds: Birds, left: Date, counting: Counting) -> Int {
+  birds_in(reports, birds, Years { first: left.year - counting.years + 1, last: none }, counting)
 }
 
 // The calendar years from `first` to `last`, or with no end.

@@ -13,11 +13,11 @@ fn Species.next_closing_day(self, voting: Voting) -> Date? {
 }
 
 fn Species.close_overdue_rounds(edit self, sitting: Sitting) {
-  claim @has_news and @has_conflicts_of(old self)
+  claim @has_news and @has_same_conflicts_and_evidence(old self)
   claim every at in 0..@reports.size { @meets_deadline(at, old self, sitting) }
 
   for at in 0..@reports.size {
-    invariant @has_conflicts_of(old self)
+    invariant @has_same_conflicts_and_evidence(old self)
     invariant every other, was in old @reports {
       if other < at {
         @meets_deadline(other, old self, sitting)
@@ -42,12 +42,13 @@ pub fn Species.advance_to(edit self, day: Date, sitting: Sitting, counting: Coun
   require day >= @today
 
   spec was_in_order = (old self).is_settled(sitting) and (old self).is_up_to_date(counting)
-  claim @today == day and @keeps_past_of(old self) and @has_conflicts_of(old self)
+  claim @today == day and @keeps_past_of(old self) and @has_same_conflicts_and_evidence(old self)
   claim if sitting.voting.days is none { identical(@reports, old @reports) }
 
   // Each deadline and each change to the list falls on its own day, wherever time stops.
   claim if was_in_order {
-    @has_waited(old self, sitting) and @follows_counts_since(old self, sitting.voting, counting)
+    @has_waited(old self, sitting)
+      and @list_is_right_across_deadlines(old self, sitting.voting, counting)
   }
 
   claim if was_in_order { @is_settled(sitting) and @is_up_to_date(counting) }
@@ -57,7 +58,7 @@ pub fn Species.advance_to(edit self, day: Date, sitting: Sitting, counting: Coun
   while @next_closing_day(sitting.voting) is some(closing_day) and closing_day <= day {
     invariant old @today <= @today <= day
       and @keeps_past_of(old self)
-      and @has_conflicts_of(old self)
+      and @has_same_conflicts_and_evidence(old self)
     invariant if was_in_order { @has_kept_time(old self, sitting, counting) }
 
     spec before = self
@@ -76,14 +77,14 @@ pub fn Species.advance_to(edit self, day: Date, sitting: Sitting, counting: Coun
 
 // Each report is what time alone makes of `earlier`'s.
 pub spec fn Species.has_waited(self, earlier: Species, sitting: Sitting) -> Bool {
-  @has_conflicts_of(earlier) and every at, was in earlier.reports {
+  @has_same_conflicts_and_evidence(earlier) and every at, was in earlier.reports {
     @reports[at].has_waited(was, earlier.eligible(at, sitting), sitting.voting, @today)
   }
 }
 
-// The same where deadlines have closed rounds since `earlier`. Each day goes by the reports as they
-// stood the night before.
-pub spec fn Species.follows_counts_since(
+// The list is right for each day since `earlier`, though deadlines may have closed rounds in that
+// time. Each day goes by the reports as they stood the night before.
+pub spec fn Species.list_is_right_across_deadlines(
   self,
   earlier: Species,
   voting: Voting,
@@ -94,7 +95,12 @@ pub spec fn Species.follows_counts_since(
   every eve: Date {
     every day: Date {
       if earlier.today <= eve and day <= @today and epoch_day(day) == epoch_day(eve) + 1 {
-        @follows_count(reports_on(eve, earlier.reports, @reports, voting), eve, day, counting)
+        @list_is_right_for_day(
+          reports_on(eve, earlier.reports, @reports, voting),
+          eve,
+          day,
+          counting,
+        )
       }
     }
   }

@@ -90,7 +90,7 @@ pub spec fn Species.took_ballot(
   sitting: Sitting,
 ) -> Bool {
   earlier.reports.get(at) is some(report)
-    and @has_conflicts_of(earlier)
+    and @has_same_conflicts_and_evidence(earlier)
     and @follows(at, report, SpecMap.of(report.ballots).with_entry(member.key, vote), sitting)
     and @rounds_follow(earlier, sitting, apart_from: at)
 }
@@ -124,7 +124,7 @@ pub spec fn Species.took_recusal(
 ) -> Bool {
   earlier.reports.get(at) is some(report)
     and @birds == earlier.birds
-    and @has_record_of(earlier, apart_from: at)
+    and @has_same_observers_recusals_and_evidence(earlier, apart_from: at)
     and @reports[at].has_recused(report, member)
     and @rounds_follow(earlier, sitting, apart_from: none)
 }
@@ -162,7 +162,7 @@ pub spec fn Species.took_evidence(
 ) -> Bool {
   earlier.reports.get(at) is some(report)
     and @birds == earlier.birds
-    and @has_record_of(earlier, apart_from: at)
+    and @has_same_observers_recusals_and_evidence(earlier, apart_from: at)
     and @reports[at].has_restarted(report, observers, @today)
     and @rounds_follow(earlier, sitting, apart_from: at)
 }
@@ -219,7 +219,7 @@ pub fn Species.merge(edit self, reports: [Int], sitting: Sitting) {
 
 pub spec fn Species.took_merger(self, earlier: Species, reports: [Int], sitting: Sitting) -> Bool {
   @birds.has_merged(earlier.birds, reports)
-    and @has_record_of(earlier, apart_from: none)
+    and @has_same_observers_recusals_and_evidence(earlier, apart_from: none)
     and @rounds_follow(earlier, sitting, apart_from: none)
 }
 
@@ -264,7 +264,7 @@ pub fn Species.separate(edit self, at: Int, sitting: Sitting) {
 
 pub spec fn Species.took_separation(self, earlier: Species, at: Int, sitting: Sitting) -> Bool {
   @birds.has_separated(earlier.birds, at)
-    and @has_record_of(earlier, apart_from: none)
+    and @has_same_observers_recusals_and_evidence(earlier, apart_from: none)
     and @rounds_follow(earlier, sitting, apart_from: none)
     and if sitting.reserves.is_empty() { identical(@reports, earlier.reports) }
 }

@@ -45,8 +45,8 @@ spec fn Species.belongs_with(
   recent = recent_birds(reports, @birds, year, counting)
   not @is_common and match @listing.off_since(eve) {
     none => recent < counting.remove_at
-    some(left) =>
-      recent < counting.restore_below or not uphold_removal(reports, @birds, left, counting)
+    some(left) => recent < counting.restore_below
+      or upholding_birds(reports, @birds, left, counting) < counting.remove_at
   }
 }
 
@@ -124,7 +124,7 @@ fn Species.pass_days(edit self, day: Date, counting: Counting) {
 
   // Skipping days gives the same list as looking at each of them would.
   claim if (old self).is_up_to_date(counting) {
-    @is_up_to_date(counting) and @follows_counts_after(old @today, counting)
+    @is_up_to_date(counting) and @list_is_right_while_quiet(old @today, counting)
   }
 
   if @has_news and day > @today {
@@ -136,7 +136,7 @@ fn Species.pass_days(edit self, day: Date, counting: Counting) {
     invariant if is_too_rare { @is_listed() }
     invariant not @has_news or @today == day
     invariant if (old self).is_up_to_date(counting) {
-      @is_up_to_date(counting) and @follows_counts_after(old @today, counting)
+      @is_up_to_date(counting) and @list_is_right_while_quiet(old @today, counting)
     }
 
     @begin_day(Date { year: @today.year + 1, month: 1, day: 1 }, counting)
@@ -156,7 +156,7 @@ pub spec fn Species.keeps_past_of(self, earlier: Species) -> Bool {
 }
 
 // Its place on `day` follows from these reports' birds, and from its place on `eve`.
-spec fn Species.follows_count(
+spec fn Species.list_is_right_for_day(
   self,
   reports: [Report],
   eve: Date,
@@ -169,12 +169,12 @@ spec fn Species.follows_count(
     }
 }
 
-// On each day after `start`, up to today, its place follows from its birds and the day before.
-spec fn Species.follows_counts_after(self, start: Date, counting: Counting) -> Bool {
+// That's so on each day after `start`, up to today, where no report has changed in that time.
+spec fn Species.list_is_right_while_quiet(self, start: Date, counting: Counting) -> Bool {
   every eve: Date {
     every day: Date {
       if start <= eve and day <= @today and epoch_day(day) == epoch_day(eve) + 1 {
-        @follows_count(@reports, eve, day, counting)
+        @list_is_right_for_day(@reports, eve, day, counting)
       }
     }
   }

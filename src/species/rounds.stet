@@ -4,7 +4,7 @@ part of species
 
 // Settles every report of this report's bird, since they share a panel.
 fn Species.settle_bird(edit self, at: Int, sitting: Sitting) {
-  claim @has_news and @has_conflicts_of(old self)
+  claim @has_news and @has_same_conflicts_and_evidence(old self)
   claim every other, earlier in old @reports {
     if @birds.are_same(at, other) {
       not sitting.is_valid() or @follows(other, earlier, SpecMap.of(earlier.ballots), sitting)
@@ -16,7 +16,7 @@ fn Species.settle_bird(edit self, at: Int, sitting: Sitting) {
   panel = @panel(at, sitting)
   same_bird = @birds.reports_with(at)
   for done, other in same_bird {
-    invariant @has_conflicts_of(old self)
+    invariant @has_same_conflicts_and_evidence(old self)
     invariant every index, earlier in old @reports {
       if same_bird[..done].has(index) {
         not sitting.is_valid()
@@ -47,13 +47,13 @@ fn Species.settle_bird(edit self, at: Int, sitting: Sitting) {
 
 // Call this when the members or the reserves have changed.
 pub fn Species.settle_all(edit self, sitting: Sitting) {
-  claim @has_conflicts_of(old self)
+  claim @has_same_conflicts_and_evidence(old self)
   claim if sitting.is_valid() {
     @rounds_follow(old self, sitting, apart_from: none) and @is_settled(sitting)
   }
 
   for at in 0..@reports.size {
-    invariant @has_conflicts_of(old self)
+    invariant @has_same_conflicts_and_evidence(old self)
     invariant not sitting.is_valid() or every other, earlier in old @reports {
       @follows(other, earlier, SpecMap.of(earlier.ballots), sitting)
         or (other >= at and identical(@reports[other], earlier))

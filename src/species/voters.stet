@@ -65,13 +65,16 @@ pub spec fn Species.voters(self, at: Int, sitting: Sitting) -> [Name] {
   report.voters(@eligible(at, sitting), sitting.voting, @today)
 }
 
-// Nothing has changed who may vote on what, and no evidence has come.
-pub spec fn Species.has_conflicts_of(self, earlier: Species) -> Bool {
-  @birds == earlier.birds and @has_record_of(earlier, apart_from: none)
+// The birds, their observers and the recusals are as they were, and no evidence has come.
+pub spec fn Species.has_same_conflicts_and_evidence(self, earlier: Species) -> Bool {
+  @birds == earlier.birds and @has_same_observers_recusals_and_evidence(earlier, apart_from: none)
 }
 
-// No report has gained an observer, a recusal or evidence.
-pub spec fn Species.has_record_of(self, earlier: Species, apart_from: Int?) -> Bool {
+pub spec fn Species.has_same_observers_recusals_and_evidence(
+  self,
+  earlier: Species,
+  apart_from: Int?,
+) -> Bool {
   @reports.size == earlier.reports.size and every at, report in earlier.reports {
     at == apart_from
       or (@reports[at].observers == report.observers
