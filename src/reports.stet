@@ -15,7 +15,9 @@ pub data Round {
   ended: Date,
   tally: Tally?,
   ending: Ending,
-  missed_by: List<Name>? = none,  // the members who owed a ballot as it closed, if any did
+  // The members who owed a ballot as it closed. If nobody did, it's none and not an empty list,
+  // since the standing's JSON has to leave the field out.
+  missed_by: List<Name>? = none,
 } where (tally is none) == (ending is :set_aside)
 
 // The members and reserves who have no conflict through another report. A report knows its own

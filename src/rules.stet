@@ -50,8 +50,8 @@ pub data Thresholds { accept_percent: Percent, reject_percent: Percent }
 pub data Tally { accepts: Size, rejects: Size }
 pub type Outcome = accepted | rejected | split
 
-// Decides a round in which everyone has voted, after `splits` earlier rounds were split. A report
-// that's still split in the last round is rejected, since it hasn't been proven.
+// Decides a round by the ballots that it has as it closes, after `splits` earlier rounds were
+// split. A report that's still split in the last round is rejected, since it hasn't been proven.
 pub fn Voting.outcome(self, splits: Size, tally: Tally) -> Outcome {
   require splits < @rounds.size, tally.accepts + tally.rejects > 0
 

@@ -35,6 +35,8 @@ pub data OpenRound {
   owed_by: List<Name>,
   lacks_quorum: Bool,  // even once everyone has voted
   due: Date? = none,
+  // Without a deadline it's none and not false, since the JSON has to leave it out along with
+  // `due`.
   is_overdue: Bool? = none,
 } where (due is none) == (is_overdue is none)
 
