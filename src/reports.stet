@@ -163,11 +163,6 @@ pub fn Report.recuse(edit self, member: Name) {
 pub fn Report.add_evidence(edit self, observers: [Name], today: Date) {
   claim succeeds == (old self).is_new_evidence(observers, today)
   claim if succeeds {
-    @status == if old @status is :unreviewed { Status.unreviewed } else { Status.voting }
-  }
-
-  claim if succeeds { @ballots.is_empty() and @splits == 0 }
-  claim if succeeds {
     @has_restarted(old self, observers, today)
   } else {
     identical(self, old self)

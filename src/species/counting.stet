@@ -51,7 +51,11 @@ spec data Years { first: Int, last: Int? }
 
 // Each bird counts once, for the first of its reports that counts.
 spec fn birds_in(reports: [Report], birds: Birds, years: Years, counting: Counting) -> Int {
-  claim 0 <= result <= good_reports(reports) <= reports.size
+  // A report that's rejected, or still being voted on, never adds to a count.
+  claim 0
+    <= result
+    <= reports.count(report => report.status is not :voting | :rejected)
+    <= reports.size
 
   range_list(0, reports.size).count(at => stands_for_bird(reports, birds, at, years, counting))
 }
@@ -75,9 +79,4 @@ spec fn is_counted(reports: [Report], at: Int, years: Years, counting: Counting)
     and years.first <= report.seen.year <= (years.last else report.seen.year)
     and (report.status is :accepted
       or (report.status is :unreviewed and counting.counts_unreviewed))
-}
-
-// How many reports were accepted or needed no review, whatever their bird or year.
-spec fn good_reports(reports: [Report]) -> Int {
-  reports.count(report => report.status is not :voting | :rejected)
 }

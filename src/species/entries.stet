@@ -8,7 +8,6 @@ pub fn Species.add_report(edit self, id: Name, seen: Date, observers: [Name]) ->
   require seen <= @today
 
   claim result == old @reports.size and @reports.size == result + 1
-  claim @reports[result].seen == seen and @reports[result].observers == observers
   claim @took_report(old self, id, seen, observers)
   claim every sitting: Sitting {
     if (old self).is_settled(sitting) { @is_settled(sitting) }

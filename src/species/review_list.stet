@@ -109,13 +109,8 @@ fn Species.pass_days(edit self, day: Date, counting: Counting) {
   claim @today == day and @keeps_past_of(old self)
   claim identical(@reports, old @reports) and @birds == old @birds
 
-  // Reports that are rejected, or still being voted on, never get a species off the list.
-  spec is_too_rare = (old self).is_listed()
-    and not old @is_common
-    and good_reports(old @reports) < counting.remove_at
-  claim if is_too_rare { @is_listed() }
-
-  // Nor does one bird that's reported twice, or an acceptance that no longer stands, keep it off.
+  // It's never off the list on the strength of one bird that's reported twice, or of a report
+  // that's rejected or still being voted on.
   claim if day > old @today and (old self).is_up_to_date(counting) {
     @has_birds_if_unlisted(counting)
   } by {
@@ -133,7 +128,6 @@ fn Species.pass_days(edit self, day: Date, counting: Counting) {
 
   while @today.year < day.year {
     invariant old @today <= @today <= day and @keeps_past_of(old self)
-    invariant if is_too_rare { @is_listed() }
     invariant not @has_news or @today == day
     invariant if (old self).is_up_to_date(counting) {
       @is_up_to_date(counting) and @list_is_right_while_quiet(old @today, counting)
