@@ -55,6 +55,7 @@ pub fn Birds.merge(edit self, reports: [Int]) {
 
 // Makes the report a bird of its own again. The rest of its group stays together.
 pub fn Birds.separate(edit self, report: Int) {
+  claim @labels == (old @labels).with_item_at(report, old @unused_label)
   claim @has_separated(old self, report)
 
   @labels[report] = @unused_label

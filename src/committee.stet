@@ -10,7 +10,7 @@ import ./reports { Report }
 import ./rules { Counting, Rules }
 import ./sitting { Sitting }
 import ./species {
-  Species, last_reserve_closes_nothing, more_members_close_nothing, rounds_do_no_harm,
+  Species, joining_leaves_settled, last_reserve_closes_nothing, rounds_do_no_harm,
   time_does_no_harm,
 }
 
@@ -223,18 +223,11 @@ fn Committee.add_member(edit self, member: Name) {
   @sitting.reserves.retain(other => not other.matches(member))
   prove @sitting.is_valid()
 
-  // The new member may take the place of a called reserve. Nothing else would need settling.
-  if not @sitting.reserves.is_empty() {
+  if @sitting.must_settle_for_new_voter() {
     for edit each in @species { each.settle_all(@sitting) }
   }
 
-  proof if @sitting.reserves.is_empty() {
-    prove every each in @species {
-      each.is_settled(@sitting) and each.rounds_follow(each, @sitting, apart_from: none)
-    } by {
-      more_members_close_nothing(each, @sitting, each, old @sitting)
-    }
-  }
+  proof joining_leaves_settled(@species, @sitting, old @species, old @sitting)
 }
 
 // There's nothing to settle, since the last reserve takes nobody's place.

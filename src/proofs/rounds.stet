@@ -130,7 +130,7 @@ proof fn more_voters_close_nothing(
 }
 
 // That's so when a member joins, or a report leaves its group, and no reserve is left.
-pub proof fn more_members_close_nothing(
+proof fn more_members_close_nothing(
   now: Species,
   sitting: Sitting,
   earlier: Species,
@@ -164,4 +164,70 @@ pub proof fn last_reserve_closes_nothing(
   claim species.is_settled(sitting)
 
   more_voters_close_nothing(species, sitting, species, was_sitting)
+}
+
+// This is for `Committee.add_member`, which only settles the rounds if there are reserves.
+pub proof fn joining_leaves_settled(
+  now: [Species],
+  sitting: Sitting,
+  earlier: [Species],
+  was_sitting: Sitting,
+) {
+  require sitting.is_valid(), sitting.voting == was_sitting.voting, now.size == earlier.size
+  require every member in was_sitting.members { sitting.members.has(member) }
+  require every reserve in was_sitting.reserves {
+    sitting.members.has(reserve) or sitting.reserves.has(reserve)
+  }
+
+  require every at, was in earlier {
+    was.is_settled(was_sitting)
+      and if sitting.reserves.is_empty() {
+        identical(now[at], was)
+      } else {
+        now[at].is_settled(sitting) and now[at].rounds_follow(was, sitting, apart_from: none)
+      }
+  }
+
+  claim every at, was in earlier {
+    now[at].is_settled(sitting) and now[at].rounds_follow(was, sitting, apart_from: none)
+  } by {
+    if sitting.reserves.is_empty() {
+      more_members_close_nothing(now[at], sitting, was, was_sitting)
+    }
+  }
+}
+
+// This is for `Species.separate`, which only settles the two birds if there are reserves.
+proof fn separation_leaves_settled(now: Species, earlier: Species, at: Int, sitting: Sitting) {
+  spec was_grouped = any other in 0..earlier.reports.size {
+    other != at and earlier.birds.are_same(at, other)
+  }
+
+  spec has_settled = was_grouped and not sitting.reserves.is_empty()
+
+  require 0 <= at < earlier.reports.size, earlier.is_settled(sitting), now.today == earlier.today
+  require now.birds.has_separated(earlier.birds, at)
+  require now.has_same_observers_recusals_and_evidence(earlier, apart_from: none)
+  require has_settled or identical(now.reports, earlier.reports)
+  require every other, was in earlier.reports {
+    if has_settled and earlier.birds.are_same(at, other) {
+      now.follows(other, was, SpecMap.of(was.ballots), sitting)
+    } else {
+      identical(now.reports[other], was)
+    }
+  }
+
+  claim now.rounds_follow(earlier, sitting, apart_from: none) and now.is_settled(sitting)
+
+  if sitting.reserves.is_empty() {
+    more_members_close_nothing(now, sitting, earlier, sitting)
+  } else {
+    prove every other in 0..earlier.reports.size {
+      (was_grouped and earlier.birds.are_same(at, other)) or every person: Name {
+        now.saw_bird(other, person) == earlier.saw_bird(other, person)
+      }
+    }
+
+    untouched_reports_follow(now, earlier, sitting)
+  }
 }

@@ -222,7 +222,6 @@ pub spec fn Species.took_merger(self, earlier: Species, reports: [Int], sitting:
     and @rounds_follow(earlier, sitting, apart_from: none)
 }
 
-// This frees people to vote, on either side, which can take the place of a called reserve.
 pub fn Species.separate(edit self, at: Int, sitting: Sitting) {
   claim @birds.has_separated(old @birds, at)
   claim if sitting.reserves.is_empty() { identical(@reports, old @reports) }
@@ -230,35 +229,19 @@ pub fn Species.separate(edit self, at: Int, sitting: Sitting) {
     @took_separation(old self, at, sitting) and @is_settled(sitting)
   }
 
-  // Without reserves it can only add to the members who owe a vote, so there's nothing to settle.
-  same_bird = if sitting.reserves.is_empty() { List<Int>() } else { @birds.reports_with(at) }
-  left_behind = same_bird.first_where(other => other != at)
+  old_label = @birds.labels[at]
   @birds.separate(at)
   @has_news = true
-  if left_behind is some(other) {
+
+  // This may free people to vote, on this report and on those that it left behind.
+  if sitting.must_settle_for_new_voter() and @birds.labels.find(old_label) is some(left_behind) {
     @settle_bird(at, sitting)
     spec between = self
-    @settle_bird(other, sitting)
+    @settle_bird(left_behind, sitting)
     proof same_eligible(self, between, sitting)
   }
 
-  proof if (old self).is_settled(sitting) {
-    if sitting.reserves.is_empty() {
-      more_members_close_nothing(self, sitting, old self, sitting)
-    } else {
-      prove every other, was in old @reports {
-        if left_behind is not none and (old @birds).are_same(at, other) {
-          @follows(other, was, SpecMap.of(was.ballots), sitting)
-        } else {
-          identical(@reports[other], was) and every person: Name {
-            @saw_bird(other, person) == (old self).saw_bird(other, person)
-          }
-        }
-      }
-
-      untouched_reports_follow(self, old self, sitting)
-    }
-  }
+  proof if (old self).is_settled(sitting) { separation_leaves_settled(self, old self, at, sitting) }
 }
 
 pub spec fn Species.took_separation(self, earlier: Species, at: Int, sitting: Sitting) -> Bool {
