@@ -35,11 +35,16 @@ fn Species.settle_bird(edit self, at: Int, sitting: Sitting) {
     @reports[other].settle(panel, sitting.voting, @today)
   }
 
+  // They do share that panel. Without the last four steps, this takes over a minute to prove.
   prove every other in same_bird {
     @eligible(other, sitting) == (old @reports)[other].eligible(panel.members, panel.reserves)
   } by {
     prove every person: Name { @saw_bird(other, person) == (old self).saw_bird(at, person) }
     same_panel(self, other, old self, at, sitting)
+    prove @impartial(other, sitting.members) == panel.members
+    prove @impartial(other, sitting.reserves) == panel.reserves
+    prove @reports[other].observers == (old @reports)[other].observers
+    prove @reports[other].recused == (old @reports)[other].recused
   }
 
   @has_news = true
