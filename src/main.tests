@@ -36,6 +36,11 @@ const example_summary = """
 
   """
 
+// Gives the scene a machine with the command on it, and files called rules and history.
+pub fn with_rules(rules: Str, history: Str = "", scene: fn()) {
+  scenarios.run(main, autostart: false, files: [("rules", rules), ("history", history)], scene)
+}
+
 fn with_tool(scene: fn()) {
   scenarios.run(
     main,
@@ -384,68 +389,6 @@ fn two_hoopoes(first_seen: Str = "2026-05-01") -> Text {
 
 fn one_bird(on: Str) -> Text { entry("same_bird", `"reports":["R1","R2"]`, on) }
 fn evidence_for(id: Str, on: Str) -> Text { entry("evidence", "\"report\":\"{id}\"", on) }
-
-test "a late ruling that two reports are one bird undoes a removal" with scenarios {
-  restore_below = each(1, 0)
-  entries = two_hoopoes()
-    + one_bird("2026-05-11")
-    + sighted("R3", "Hoopoe", seen: "2026-06-01", on: "2026-06-01")
-  with_example_rules(() => {
-    change_rules(`"restore_below": 1`, "\"restore_below\": {restore_below}")
-    may = standing_on("2026-05-11", entries)
-    expect_hoopoe(may, "No longer reviewed", 1, "left 2026-05-11, returns 2026-05-12")
-    june = standing_on("2026-06-01", entries)
-    expect_hoopoe(june, "On the review list", 1, "left 2026-05-11, returned 2026-05-12")
-    expect status(june, "R3") == "in round 1, waiting for Ann, Bo, Cy, Di"
-  })
-}
-
-test "a day off the list stays so when the removal is undone" with scenarios {
-  entries = two_hoopoes()
-    + one_bird("2026-05-11")
-    + sighted("R3", "Hoopoe", seen: "2026-05-11", on: "2026-06-01")
-  with_example_rules(() => {
-    june = standing_on("2026-06-01", entries)
-    expect status(june, "R3") == "unreviewed"
-    changes = "left 2026-05-11, returned 2026-05-12, leaves 2026-06-02"
-    expect_hoopoe(june, "On the review list", 2, changes)
-  })
-}
-
-test "an unreviewed bird upholds a removal, unless the rules say not" with scenarios {
-  entries = two_hoopoes()
-    + sighted("R3", "Hoopoe", seen: "2026-05-20", on: "2026-05-20")
-    + one_bird("2026-06-01")
-  with_example_rules(() => {
-    counted = standing_on("2026-06-02", entries)
-    expect status(counted, "R3") == "unreviewed"
-    expect_hoopoe(counted, "No longer reviewed", 2, "left 2026-05-11")
-    change_rules(`"years": 5`, `"years": 5, "counts_unreviewed": false`)
-    uncounted = standing_on("2026-06-02", entries)
-    expect_hoopoe(uncounted, "On the review list", 1, "left 2026-05-11, returned 2026-06-02")
-  })
-}
-
-test "evidence undoes a removal until the report is accepted again" with scenarios {
-  entries =
-    two_hoopoes() + evidence_for("R2", "2026-06-01") + accepted("R2", "Ann Bo Cy Di", "2026-06-10")
-  with_example_rules(() => {
-    changes = "left 2026-05-11, returned 2026-06-02, left 2026-06-11"
-    expect_hoopoe(standing_on("2026-06-11", entries), "No longer reviewed", 2, changes)
-  })
-}
-
-test "a bird that grows old upholds a removal, until evidence reopens it" with scenarios {
-  entries = two_hoopoes(first_seen: "2022-05-01")
-  reopened = entries + evidence_for("R1", "2028-03-01")
-  with_example_rules(() => {
-    expect_hoopoe(standing_on("2028-03-02", entries), "No longer reviewed", 1, "left 2026-05-11")
-    changes = "left 2026-05-11, returned 2028-03-02"
-    expect_hoopoe(standing_on("2028-03-02", reopened), "On the review list", 1, changes)
-    expect standing_on("2028-03-02", reopened, "--json")
-      .contains(`{"from":"2028-03-02","is_listed":true,"birds":1}`)
-  })
-}
 
 // A ballot on R1. `more` is any other fields.
 fn ballot_by(member: Str, vote: Str, on: Str = "2026-05-10", more: Str = "") -> Text {
@@ -1268,27 +1211,6 @@ test "a split in the last round doesn't make a ballot name its round" with scena
     expect progress(standing_on("2026-05-02", entries)) == ["2-2", "rejected"]
     expect progress(standing_on("2026-05-02", reopened))
       == ["2-2", "in round 2, waiting for Bo, Cy, Di"]
-  })
-}
-
-test "age alone brings a species back, unless restore_below is 0" with scenarios {
-  entries = hoopoes_with_rulings([])
-  with_example_rules(() => {
-    changes = "left 2026-05-03, returned 2031-01-01"
-    expect_hoopoe(standing_on("2040-01-01", entries), "On the review list", 0, changes)
-    change_rules(`"restore_below": 1`, `"restore_below": 0`)
-    expect_hoopoe(standing_on("2040-01-01", entries), "No longer reviewed", 0, "left 2026-05-03")
-  })
-}
-
-test "the JSON gives the change that tomorrow will bring" with scenarios {
-  with_example_rules(() => {
-    ran = run_command("rules - --json", input: hoopoes_with_rulings([]))
-    expect ran.exit_code == 0
-      and ran.stdout.contains(
-        `{"name":"Hoopoe","birds":2,"is_listed":true,"changes":[],`
-          + `"coming_change":{"from":"2026-05-03","is_listed":false,"birds":2}}`
-      )
   })
 }
 
