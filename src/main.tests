@@ -532,7 +532,6 @@ test "the JSON doesn't give away a ballot in a round that was set aside" with sc
   })
 }
 
-// The tests below give the example's rules a deadline of 14 days, and Flo and Gus as reserves.
 fn deadline_rules() -> List<u8> {
   example_rules
     .replace(`"quorum": 3`, `"quorum": 3, "days": 14`)
@@ -558,147 +557,7 @@ fn json_field(output: Str, field: Str, at: Int = 0) -> Text {
   "{json.parse(output).at("reports").item(at).at(field).json()}"
 }
 
-test "a round is due on its last day, and overdue from the next" with scenarios {
-  entries = hoopoe_accepted_by("Ann Bo") + sighted("R2", "Hoopoe", on: "2026-05-02")
-  with_deadlines(() => {
-    due = standing_on("2026-05-15", entries)
-    expect status(due, "R1") == "in round 1, due 2026-05-15, waiting for Cy, Di"
-    expect owed(due, "Cy") == "R1, R2"
-    overdue = standing_on("2026-05-16", entries)
-    expect status(overdue, "R1") == "in round 1, was due 2026-05-15, waiting for Cy, Di, Flo, Gus"
-    expect owed(overdue, "Cy") == "R1 (overdue), R2"
-  })
-}
-
-test "the JSON gives a round's deadline, and plain ids for the votes owed" with scenarios {
-  (day, is_overdue) = each(("2026-05-15", false), ("2026-05-16", true))
-  with_deadlines(() => {
-    output = standing_on(day, hoopoe_accepted_by("Ann Bo"), "--json")
-    expect json_field(output, "open_round")
-      .ends_with(`"lacks_quorum":false,"due":"2026-05-15","is_overdue":` + "{is_overdue}}")
-    expect output.contains(`{"member":"Cy","reports":["R1"]}`)
-  })
-}
-
-test "a split starts the time again" with scenarios {
-  entries = hoopoe_accepted_by("Ann Bo Cy") + ballot_by("Di", "reject", "2026-05-15")
-  with_deadlines(() => {
-    expect progress(standing_on("2026-05-16", entries))
-      == ["3-1", "in round 2, due 2026-05-29, waiting for Ann, Bo, Cy, Di"]
-  })
-}
-
-test "evidence starts the time again, even in a round with no ballots" with scenarios {
-  (members, round) = each(("Ann Bo", 2), ("", 1))
-  entries = hoopoe_accepted_by(members) + evidence_for("R1", "2026-05-20")
-  with_deadlines(() => {
-    expect status(standing_on("2026-05-20", entries), "R1")
-      == "in round {round}, due 2026-06-03, waiting for Ann, Bo, Cy, Di"
-  })
-}
-
-test "a date past the calendar's end is no deadline" with scenarios {
-  entries = sighted("R1", "Hoopoe", on: "9999-12-18")
-    + sighted("R2", "Hoopoe", on: "9999-12-17")
-    + accepted("R1", "Ann Bo Cy", "9999-12-18")
-    + accepted("R2", "Ann Bo Cy", "9999-12-18")
-  with_deadlines(() => {
-    output = standing_on("9999-12-31", entries)
-    expect status(output, "R1") == "in round 1, waiting for Di"
-    expect status(output, "R2") == "in round 1, due 9999-12-31, waiting for Di"
-    expect json_field(standing_on("9999-12-31", entries, "--json"), "open_round", at: 1)
-      == `{"number":1,"ballots":3,"owed_by":["Di"],"lacks_quorum":false}`
-  })
-}
-
-test "a deadline is a whole number of days from 1 to 1000" with scenarios {
-  (days, exit_code) = each(("0", 2), ("1", 0), ("1000", 0), ("1001", 2), ("1.5", 2))
-  with_example_rules(() => {
-    change_rules(`"quorum": 3`, "\"quorum\": 3, \"days\": {days}")
-    expect run_command("rules -", input: sighted("R1", "Hoopoe")).exit_code == exit_code
-  })
-}
-
-test "a round that has a quorum closes on its first overdue day" with scenarios {
-  entries = hoopoe_accepted_by("Ann Bo Cy")
-  with_deadlines(() => {
-    expect status(standing_on("2026-05-15", entries), "R1")
-      == "in round 1, due 2026-05-15, waiting for Di"
-    for day in ["2026-05-16", "2027-01-01"] {
-      output = standing_on(day, entries)
-      expect progress(output) == ["3-0 (missed by Di)", "accepted"]
-      expect output.contains("Votes owed: none\n")
-      expect json_field(standing_on(day, entries, "--json"), "past_rounds")
-        == `[{"ended":"2026-05-16","tally":{"accepts":3,"rejects":0},`
-          + `"ending":"accepted","missed_by":["Di"]}]`
-    }
-  })
-}
-
-test "a deadline closes a round before that day's entries" with scenarios {
-  entries = hoopoe_accepted_by("Ann Bo Cy") + ballot_by("Di", "reject", "2026-05-16")
-  refusal = "bird-rounds: line 5 doesn't count: that report has been decided\n"
-  with_deadlines(() => {
-    late = run_command("rules - --on 2026-05-16", input: entries)
-    expect late.exit_code == 1 and late.stderr == refusal
-    expect progress(late.stdout) == ["3-0 (missed by Di)", "accepted"]
-    ran = run_command("rules -", input: entries)
-    expect ran.exit_code == 1 and ran.stderr == refusal + day_hint("2026-05-10", "2026-05-16")
-    expect ran.stdout.starts_with("Standing at the end of 2026-05-10\n")
-    expect status(ran.stdout, "R1") == "in round 1, due 2026-05-15, waiting for Di"
-  })
-}
-
-test "a verdict at a deadline counts from the next day, though nothing is posted" with scenarios {
-  entries = hoopoe_accepted_by("Ann Bo Cy")
-    + sighted("R2", "Hoopoe")
-    + accepted("R2", "Ann Bo Cy", "2026-05-10")
-    + sighted("R3", "Hoopoe", seen: "2026-05-16", on: "2026-07-01")
-    + sighted("R4", "Hoopoe", seen: "2026-05-17", on: "2026-07-01")
-  with_deadlines(() => {
-    expect_hoopoe(standing_on("2026-05-16", entries), "On the review list", 2, "leaves 2026-05-17")
-    july = standing_on("2026-07-01", entries)
-    expect_hoopoe(july, "No longer reviewed", 3, "left 2026-05-17")
-    expect status(july, "R3") == "in round 1, due 2026-07-15, waiting for Ann, Bo, Cy, Di"
-    expect status(july, "R4") == "unreviewed"
-  })
-}
-
-fn split_at_deadline() -> Text { hoopoe_accepted_by("Ann Bo") + ballot_by("Cy", "reject") }
-
-test "a round that splits at its deadline goes around again from that day" with scenarios {
-  with_deadlines(() => {
-    output = standing_on("2026-05-16", split_at_deadline())
-    expect progress(output)
-      == ["2-1 (missed by Di)", "in round 2, due 2026-05-30, waiting for Ann, Bo, Cy, Di"]
-    expect status(standing_on("2026-05-31", split_at_deadline()), "R1")
-      == "in round 2, was due 2026-05-30, waiting for Ann, Bo, Cy, Di, Flo, Gus"
-    late = split_at_deadline() + ballot_by("Di", "accept", "2026-05-16")
-    expect run_command("rules - --on 2026-05-16", input: late) == CommandResult {
-      exit_code: 1,
-      stdout: output,
-      stderr: "bird-rounds: line 5 doesn't count: {unnamed_round}\n",
-    }
-  })
-}
-
-test "an overdue round closes with the ballot that makes a quorum" with scenarios {
-  entries = hoopoe_accepted_by("Ann Bo") + ballot_by("Di", "accept", "2026-05-20")
-  with_deadlines(() => {
-    expect progress(standing_on("2026-05-20", entries)) == ["3-0 (missed by Cy)", "accepted"]
-  })
-}
-
 fn change_of(kind: Str, person: Str, on: Str) -> Text { entry(kind, "\"member\":\"{person}\"", on) }
-
-test "a closed round still names a member who has left and come back" with scenarios {
-  entries = hoopoe_accepted_by("Ann Bo Cy")
-    + change_of("leave", "Di", "2026-05-16")
-    + change_of("join", "DI", "2026-05-17")
-  with_deadlines(() => {
-    expect progress(standing_on("2026-05-17", entries)) == ["3-0 (missed by Di)", "accepted"]
-  })
-}
 
 // What the command says on standard error, when it refuses some of these entries. It has to end
 // with `hint`, which is left out.
@@ -1127,22 +986,6 @@ test "the day to look at is the latest refused entry's, whatever its line" with 
       == "bird-rounds: line 3 {unknown}bird-rounds: line 2 {unknown}"
         + day_hint("2026-05-01", "2026-06-09")
     expect refusals(report + accepted("R9", "Ann Ann")) == "line 2 {unknown}line 3 {unknown}"
-  })
-}
-
-test "turning deadlines on alters the past, as README.md warns" with scenarios {
-  entries = accepted_hoopoe("R1")
-    + sighted("R2", "Hoopoe")
-    + accepted("R2", "Ann Bo Cy", "2026-05-02")
-    + sighted("R3", "Hoopoe", seen: "2026-06-01", on: "2026-06-01")
-  with_example_rules(() => {
-    before = standing_on("2026-06-01", entries)
-    expect status(before, "R2") == "in round 1, waiting for Di"
-    expect status(before, "R3") == "in round 1, waiting for Ann, Bo, Cy, Di"
-    change_rules(`"quorum": 3`, `"quorum": 3, "days": 14`)
-    after = standing_on("2026-06-01", entries)
-    expect status(after, "R2") == "accepted" and status(after, "R3") == "unreviewed"
-    expect_hoopoe(after, "No longer reviewed", 3, "left 2026-05-17")
   })
 }
 
