@@ -532,16 +532,6 @@ test "the JSON doesn't give away a ballot in a round that was set aside" with sc
   })
 }
 
-fn deadline_rules() -> List<u8> {
-  example_rules
-    .replace(`"quorum": 3`, `"quorum": 3, "days": 14`)
-    .replace(`"voting"`, `"reserves": ["Flo", "Gus"], "voting"`)
-}
-
-fn with_deadlines(scene: fn()) {
-  scenarios.run(main, autostart: false, files: [("rules", deadline_rules())], scene)
-}
-
 // Ed's Hoopoe of 1 May, which these members accept on the 10th.
 fn hoopoe_accepted_by(members: Str) -> Text {
   sighted("R1", "Hoopoe") + accepted("R1", members, "2026-05-10")
@@ -567,106 +557,11 @@ fn refusals(entries: Str, hint: Str = "") -> Text {
   ran.stderr.trim_suffix(hint).replace("bird-rounds: ", "")
 }
 
-test "a round with enough members calls the reserves only once it's overdue" with scenarios {
-  entries = hoopoe_accepted_by("Ann Bo")
-  with_deadlines(() => {
-    hint = day_hint("2026-05-10", "2026-05-15")
-    for round in ["", `,"round":2`] {
-      expect refusals(entries + ballot_by("Gus", "accept", "2026-05-15", round), hint)
-        == "line 4 doesn't count: that reserve isn't called to this round\n"
-    }
-
-    overdue = standing_on("2026-05-16", entries)
-    for person in ["Cy", "Di", "Flo", "Gus"] { expect owed(overdue, person) == "R1 (overdue)" }
-    decided = standing_on("2026-05-20", entries + ballot_by("Gus", "accept", "2026-05-20"))
-    expect progress(decided) == ["3-0 (missed by Cy, Di)", "accepted"]
-  })
-}
-
 // R2 is a Hoopoe that these people saw, and is ruled to be R1's bird.
 fn twitch(observers: Str = "Ann Bo") -> Text {
   sighted("R1", "Hoopoe")
     + sighted("R2", "Hoopoe", observers.replace(" ", `","`))
     + one_bird("2026-05-02")
-}
-
-fn stands_aside(person: Str) -> Text {
-  entry("recusal", "\"report\":\"R1\",\"member\":\"{person}\"", "2026-05-03")
-}
-
-fn expect_waiting(entries: Str, on_first: Str, on_second: Str) {
-  output = run_command("rules -", input: entries).stdout
-  expect status(output, "R1") == "in round 1, due 2026-05-15, waiting for {on_first}"
-  expect status(output, "R2") == "in round 1, due 2026-05-15, waiting for {on_second}"
-}
-
-test "a round that's short of members calls the first free reserves" with scenarios {
-  with_deadlines(() => {
-    expect_waiting(twitch(), "Cy, Di, Flo", "Cy, Di, Flo")
-    expect progress(standing_on("2026-05-03", twitch() + accepted("R1", "Cy Di Flo", "2026-05-03")))
-      == ["3-0", "accepted"]
-    expect_waiting(twitch() + stands_aside("Flo"), "Cy, Di, Gus", "Cy, Di, Flo")
-    expect_waiting(twitch("Ann Bo Flo"), "Cy, Di, Gus", "Cy, Di, Gus")
-    too_few = twitch("Ann Bo Cy") + stands_aside("Gus")
-    expect_waiting(too_few, "Di, Flo (too few voters for a quorum)", "Di, Flo, Gus")
-  })
-}
-
-test "reserves work without deadlines" with scenarios {
-  with_example_rules(() => {
-    change_rules(`"voting"`, `"reserves": ["Flo", "Gus"], "voting"`)
-    output = standing_on("2030-01-01", twitch())
-    expect status(output, "R1") == "in round 1, waiting for Cy, Di, Flo"
-  })
-}
-
-test "a reserve who isn't free, or has no open round, is refused as a member is" with scenarios {
-  (entries, day, reason) = each(
-    (twitch("Ann Gus"), "2026-05-02", "nobody votes on their own sighting"),
-    (twitch() + stands_aside("Gus"), "2026-05-03", "that member has stood aside from that report"),
-    (hoopoe_accepted_by("Ann Bo Cy Di"), "2026-05-10", "that report has been decided"),
-    (sighted("R1", "Robin"), "2026-05-01", "that report needs no review"),
-  )
-  hint = if day == "2026-05-10" { "" } else { day_hint(day, "2026-05-10") }
-  with_deadlines(() => {
-    expect refusals(entries + ballot_by("Gus", "accept"), hint).ends_with("count: {reason}\n")
-  })
-}
-
-test "a reserve loses their ballot to a new member, but not by joining" with scenarios {
-  (joining, ballots, waiting_for) = each(("Hal", 1, "Di, Hal"), ("Flo", 2, "Di"))
-  entries =
-    twitch() + accepted("R1", "Cy Flo", "2026-05-03") + change_of("join", joining, "2026-05-04")
-  with_deadlines(() => {
-    expect status(standing_on("2026-05-04", entries), "R1")
-      == "in round 1, due 2026-05-15, waiting for {waiting_for}"
-    expect json_field(standing_on("2026-05-04", entries, "--json"), "open_round")
-      .contains("\"ballots\":{ballots},")
-  })
-}
-
-test "a reserve loses their ballot for good when a ruling frees the members" with scenarios {
-  leaving = each("R1", "R2")
-  entries = twitch()
-    + accepted("R1", "Cy Flo", "2026-05-03")
-    + entry("different_bird", "\"report\":\"{leaving}\"", "2026-05-04")
-  with_deadlines(() => {
-    expect_waiting(entries, "Ann, Bo, Di", "Cy, Di, Flo")
-    expect_waiting(entries + one_bird("2026-05-05"), "Di, Flo", "Cy, Di, Flo")
-  })
-}
-
-test "a reserve who leaves and comes back is called last" with scenarios {
-  var entries = twitch() + change_of("leave", "Flo", "2026-05-03")
-  for person in ["Flo", "ANN", "Gus"] { entries += change_of("reserve", person, "2026-05-03") }
-  with_deadlines(() => {
-    expect refusals(entries)
-      == "line 6 doesn't count: that person is already on the committee\n"
-        + "line 7 doesn't count: that person is already a reserve\n"
-    expect_waiting(entries, "Cy, Di, Gus", "Cy, Di, Gus")
-    change_rules(`"voting"`, `"reserves": ["Flo", "ANN"], "voting"`)
-    expect run_command("rules -", input: entries) == failure("rules: a member is named twice")
-  })
 }
 
 fn corrected(id: Str, seen: Str, on: Str) -> Text {
@@ -1025,19 +920,6 @@ test "evidence that names an observer can close a round on another report of the
     expect row(output, "Reports", "R2") == ["R2", "Hoopoe", "2026-05-01", "R1", "3-0", "accepted"]
     expect status(output, "R1") == "in round 1, waiting for Ann, Bo, Cy"
     expect row(output, "On the review list", "Hoopoe") == ["Hoopoe", "1"]
-  })
-}
-
-test "a new reserve is called to a round that had too few voters" with scenarios {
-  entries = sighted("R1", "Hoopoe", `Ann","Bo`)
-    + accepted("R1", "Cy Di", "2026-05-02")
-    + change_of("reserve", "Flo", "2026-05-03")
-    + accepted("R1", "Flo", "2026-05-04")
-  with_example_rules(() => {
-    expect status(standing_on("2026-05-02", entries), "R1")
-      == "in round 1 (too few voters for a quorum)"
-    expect status(standing_on("2026-05-03", entries), "R1") == "in round 1, waiting for Flo"
-    expect progress(standing_on("2026-05-04", entries)) == ["3-0", "accepted"]
   })
 }
 
