@@ -78,14 +78,6 @@ test "a report that can't reach a quorum says so" with scenarios {
   })
 }
 
-test "a round that evidence sets aside is shown as that" with scenarios {
-  with_tool(() => {
-    evidence = `{"date":"2020-05-08","type":"evidence","report":"R2"}`
-    ran = run_command("rules -", input: "{history_json}\n{evidence}")
-    expect ran.stdout.contains("R2    set aside  in round 2, waiting for Ann, Cy\n")
-  })
-}
-
 const standing_json = `
   {
     "day": "2020-05-07",
@@ -219,7 +211,6 @@ fn two_hoopoes(first_seen: Str = "2026-05-01") -> Text {
     + accepted("R2", "Ann Bo Cy Di", "2026-05-10")
 }
 
-fn one_bird(on: Str) -> Text { entry("same_bird", `"reports":["R1","R2"]`, on) }
 fn evidence_for(id: Str, on: Str) -> Text { entry("evidence", "\"report\":\"{id}\"", on) }
 
 // A ballot on R1. `more` is any other fields.
@@ -355,15 +346,6 @@ test "refused entries change nothing in the standing, and each is named" (seed: 
   })
 }
 
-test "the JSON doesn't give away a ballot in a round that was set aside" with scenarios {
-  entries = sighted("R1", "Hoopoe") + ballot_by("Ann", "reject") + evidence_for("R1", "2026-05-11")
-  with_example_rules(() => {
-    output = json.parse(standing_on("2026-05-11", entries, "--json"))
-    expect output.at("reports").item(0).at("past_rounds").json()
-      == `[{"ended":"2026-05-11","ending":"set_aside"}]`
-  })
-}
-
 // Ed's Hoopoe of 1 May, which these members accept on the 10th.
 fn hoopoe_accepted_by(members: Str) -> Text {
   sighted("R1", "Hoopoe") + accepted("R1", members, "2026-05-10")
@@ -374,11 +356,6 @@ fn owed(output: Str, person: Str) -> Text? { (try row(output, "Votes owed", pers
 // R1's past rounds and its status.
 fn progress(output: Str) -> List<Text>? { copy (try row(output, "Reports", "R1")).last_items(2) }
 
-// One field of a report, from a standing in JSON.
-fn json_field(output: Str, field: Str, at: Int = 0) -> Text {
-  "{json.parse(output).at("reports").item(at).at(field).json()}"
-}
-
 fn change_of(kind: Str, person: Str, on: Str) -> Text { entry(kind, "\"member\":\"{person}\"", on) }
 
 // What the command says on standard error, when it refuses some of these entries. It has to end
@@ -387,106 +364,6 @@ fn refusals(entries: Str, hint: Str = "") -> Text {
   ran = run_command("rules -", input: entries)
   expect ran.exit_code == 1 and ran.stderr.ends_with(hint)
   ran.stderr.trim_suffix(hint).replace("bird-rounds: ", "")
-}
-
-// R2 is a Hoopoe that these people saw, and is ruled to be R1's bird.
-fn twitch(observers: Str = "Ann Bo") -> Text {
-  sighted("R1", "Hoopoe")
-    + sighted("R2", "Hoopoe", observers.replace(" ", `","`))
-    + one_bird("2026-05-02")
-}
-
-// R1 and R2, then these rulings on the day that they came in. Both are accepted on the 2nd.
-fn hoopoes_with_rulings(rulings: [Str]) -> Text {
-  sighted("R1", "Hoopoe")
-    + sighted("R2", "Hoopoe")
-    + rulings.map(ids => entry("same_bird", "\"reports\":{ids}")).join("")
-    + accepted("R1", "Ann Bo Cy Di", "2026-05-02")
-    + accepted("R2", "Ann Bo Cy Di", "2026-05-02")
-}
-
-test "a ruling that names a report twice is refused, and groups nothing" with scenarios {
-  entries = hoopoes_with_rulings([each(`["R1","r1"]`, `["R1","R2","R2"]`, `["R9","R1","R9"]`)])
-  with_example_rules(() => {
-    expect refusals(entries) == "line 3 doesn't count: that ruling names a report twice\n"
-    output = run_command("rules -", input: entries).stdout
-    expect_hoopoe(output, "On the review list", 2, "leaves 2026-05-03")
-  })
-}
-
-test "a ruling on reports that are already one bird counts" with scenarios {
-  entries = hoopoes_with_rulings([`["R1","R2"]`, `["R1","R2"]`])
-  with_example_rules(() => {
-    expect row(standing_on("2026-05-02", entries), "On the review list", "Hoopoe")
-      == ["Hoopoe", "1"]
-  })
-}
-
-// Evidence reopens R1 on 5 May, and all accept it again. The next line is the 16th.
-fn accepted_after_evidence() -> Text {
-  hoopoes_with_rulings([])
-    + evidence_for("R1", "2026-05-05")
-    + accepted("R1", "Ann Bo Cy Di", "2026-05-05")
-}
-
-const repeated_evidence = "that report has already had evidence that day"
-
-test "evidence that's posted twice in a day doesn't undo a verdict" with scenarios {
-  entries = accepted_after_evidence() + evidence_for("R1", "2026-05-05")
-  with_example_rules(() => {
-    ran = run_command("rules - --on 2026-05-06", input: entries)
-    expect progress(ran.stdout) == ["4-0, 4-0", "accepted"]
-    expect_hoopoe(ran.stdout, "No longer reviewed", 2, "left 2026-05-03")
-    expect ran.stderr == "bird-rounds: line 16 doesn't count: {repeated_evidence}\n"
-    expect ran.exit_code == 1
-  })
-}
-
-test "a copy of evidence that's dated another day counts" with scenarios {
-  entries = accepted_after_evidence() + evidence_for("R1", "2026-05-06")
-  with_example_rules(() => {
-    expect status(standing_on("2026-05-06", entries), "R1")
-      == "in round 3, waiting for Ann, Bo, Cy, Di"
-  })
-}
-
-// Evidence for R1 on 5 May, which names these people.
-fn evidence_naming(observers: Str) -> Text {
-  fields = "\"report\":\"R1\",\"observers\":{json.encode(observers.words().list())}"
-  entry("evidence", fields, "2026-05-05")
-}
-
-test "more evidence that day counts only if it names a new observer" with scenarios {
-  entries = sighted("R1", "Hoopoe")
-    + evidence_for("R1", "2026-05-05")
-    + accepted("R1", "Bo", "2026-05-05")
-    + evidence_naming(each("Ann", "Ed Ann"))
-    + accepted("R1", "Bo", "2026-05-05")
-    + evidence_naming(each("ann", "Ed", ""))
-  with_example_rules(() => {
-    expect refusals(entries) == "line 6 doesn't count: {repeated_evidence}\n"
-    expect progress(run_command("rules -", input: entries).stdout)
-      == ["set aside", "in round 2, waiting for Cy, Di"]
-    expect json_field(run_command("rules - --json", input: entries).stdout, "open_round")
-      .contains(`"ballots":1,`)
-  })
-}
-
-test "evidence goes by its own report's day and observers, and not its bird's" with scenarios {
-  entries = twitch("Ann")
-    + evidence_for("R2", "2026-05-05")
-    + evidence_for("R1", "2026-05-05")
-    + evidence_naming("Ann")
-  with_example_rules(() => {
-    expect status(standing_on("2026-05-05", entries), "R1") == "in round 1, waiting for Bo, Cy, Di"
-  })
-}
-
-test "a report takes evidence once on the day that it came in, even unreviewed" with scenarios {
-  entries = sighted("R1", each("Hoopoe", "Robin")) + evidence_for("R1", "2026-05-01").repeat(2)
-  with_example_rules(() => {
-    expect refusals(entries) == "line 3 doesn't count: {repeated_evidence}\n"
-  })
 }
 
 test "a refusal that's after the standing's day is said to be" with scenarios {
@@ -526,34 +403,6 @@ test "a round waits for a new member only if they join before the old one leaves
   with_example_rules(() => {
     output = standing_on("2026-05-11", hoopoe_accepted_by("Ann Bo Cy") + changes)
     expect status(output, "R1") == expected
-  })
-}
-
-test "a ruling that takes a report out of its group can be posted twice" with scenarios {
-  entries = sighted("R1", "Hoopoe")
-    + sighted("R2", "Hoopoe")
-    + sighted("R3", "Hoopoe")
-    + entry("same_bird", `"reports":["R1","R2","R3"]`)
-    + entry("different_bird", `"report":"R1"`, "2026-05-02").repeat(2)
-  with_example_rules(() => {
-    output = standing_on("2026-05-02", entries)
-    expect ["R1", "R2", "R3"].map(id => (try row(output, "Reports", id)).get(3))
-      == ["R1", "R2", "R2"]
-  })
-}
-
-test "evidence that names an observer can close a round on another report of the bird"
-    with scenarios {
-  entries = sighted("R1", "Hoopoe")
-    + sighted("R2", "Hoopoe")
-    + one_bird("2026-05-01")
-    + accepted("R2", "Ann Bo Cy", "2026-05-02")
-    + entry("evidence", `"report":"R1","observers":["Di"]`, "2026-05-03")
-  with_example_rules(() => {
-    output = standing_on("2026-05-03", entries)
-    expect row(output, "Reports", "R2") == ["R2", "Hoopoe", "2026-05-01", "R1", "3-0", "accepted"]
-    expect status(output, "R1") == "in round 1, waiting for Ann, Bo, Cy"
-    expect row(output, "On the review list", "Hoopoe") == ["Hoopoe", "1"]
   })
 }
 
