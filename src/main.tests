@@ -1,11 +1,18 @@
-// These tests run the real main on a simulated machine.
+// These tests run the real main on a simulated machine, to try its input and output. Those of the
+// committee's rules are in command_tests/, with a file for each subject.
 import random
 import server/scenarios { CommandResult, run_command, start_command }
 import ./agreement { Written, random_history }
+import ./command_tests/entries { ballots, evidence, sightings }
+import ./command_tests/running { day_hint, example_rules, failure }
 import ./fixtures { date, history_json, rules_json }
 
-const example_rules: [u8] = embed "../example/rules.json"
-const example_history: [u8] = embed "../example/history.jsonl"
+// Gives the scene a machine with the command on it, and files called rules and history.
+pub fn with_rules(rules: Str, history: Str = "", scene: fn()) {
+  scenarios.run(main, autostart: false, files: [("rules", rules), ("history", history)], scene)
+}
+
+const example_history: Str = embed "../example/history.jsonl"
 
 const example_summary = """
   Standing at the end of 2026-06-07
@@ -36,24 +43,8 @@ const example_summary = """
 
   """
 
-// Gives the scene a machine with the command on it, and files called rules and history.
-pub fn with_rules(rules: Str, history: Str = "", scene: fn()) {
-  scenarios.run(main, autostart: false, files: [("rules", rules), ("history", history)], scene)
-}
-
-fn with_tool(scene: fn()) {
-  scenarios.run(
-    main,
-    autostart: false,
-    files: [("rules", rules_json), ("history", history_json)],
-    scene,
-  )
-}
-
 test "the example in the README" with scenarios {
-  with_tool(() => {
-    scenarios.write_file("rules", example_rules)
-    scenarios.write_file("history", example_history)
+  with_rules(example_rules(), example_history, () => {
     expect run_command("rules history") == CommandResult { stdout: example_summary }
     expect run_command("rules history --on 2026-05-24").stdout.contains("leaves 2026-05-25")
     expect run_command("rules history --on 2030-12-31").stdout.contains("returns 2031-01-01")
@@ -86,13 +77,13 @@ const standing_json = `
   `
 
 test "the standing can be printed as JSON" with scenarios {
-  with_tool(() => {
+  with_rules(rules_json, history_json, () => {
     expect run_command("rules history --json").stdout == "{json.parse(standing_json).json()}\n"
   })
 }
 
 test "a reader that closes the pipe ends the command quietly" with scenarios {
-  with_tool(() => {
+  with_rules(rules_json, () => {
     tool = start_command("rules -")
     tool.close_output()
     tool.type_text(history_json)
@@ -102,12 +93,8 @@ test "a reader that closes the pipe ends the command quietly" with scenarios {
   })
 }
 
-fn failure(message: Str) -> CommandResult {
-  CommandResult { exit_code: 2, stderr: "bird-rounds: {message}\n" }
-}
-
 test "input that can't be read gives no standing" with scenarios {
-  with_tool(() => {
+  with_rules(rules_json, history_json, () => {
     expect run_command("rules history --on 2020-02-30")
       == failure("--on must be a date, such as 2026-01-02 (see --help)")
     expect run_command("rules x") == failure(`"x": no such file or folder`)
@@ -116,60 +103,11 @@ test "input that can't be read gives no standing" with scenarios {
     misspelled = `{"date":"2020-01-01","type":"join","membr":"Di"}`
     expect run_command("rules -", input: "\n\n{misspelled}")
       == failure("line 3: membr isn't allowed here. Did you mean member?")
-    scenarios.write_file("rules", "\{}")
+  })
+
+  with_rules("\{}", history_json, () => {
     expect run_command("rules history") == failure(`rules: "members": is needed`)
   })
-}
-
-// These write lines of a history.
-fn entry(kind: Str, fields: Str, on: Str = "2026-05-01") -> Text {
-  "\{\"date\":\"{on}\",\"type\":\"{kind}\",{fields}}\n"
-}
-
-fn sighted(
-  id: Str,
-  species: Str,
-  observer: Str = "Ed",
-  seen: Str = "2026-05-01",
-  on: Str = "2026-05-01",
-) -> Text {
-  report = "\"report\":\"{id}\",\"species\":\"{species}\""
-  entry("sighting", "{report},\"seen\":\"{seen}\",\"observers\":[\"{observer}\"]", on)
-}
-
-fn accepted(id: Str, members: Str = "O'Neil Ann Bo", on: Str = "2026-05-01") -> Text {
-  ballots = members.words().map(member => {
-    entry("ballot", "\"report\":\"{id}\",\"member\":\"{member}\",\"vote\":\"accept\"", on)
-  })
-
-  ballots.join("")
-}
-
-// The tests below use the example's rules, by which two birds take a species off the list.
-fn with_example_rules(scene: fn()) {
-  scenarios.run(main, autostart: false, files: [("rules", example_rules)], scene)
-}
-
-// Returns the cells of the row that begins with `first`, in the table that has this title.
-fn row(output: Str, title: Str, first: Str) -> List<Text>? {
-  section = try output.split_text("\n\n").first_where(text => text.starts_with("{title}:\n"))
-  line = try section.lines().first_where(text => text.starts_with("{first}  "))
-  line.split_text("  ").filter(cell => not cell.is_blank()).map(cell => "{cell.trim()}")
-}
-
-fn status(output: Str, id: Str) -> Text? { (try row(output, "Reports", id)).last() }
-
-fn evidence_for(id: Str, on: Str) -> Text { entry("evidence", "\"report\":\"{id}\"", on) }
-
-// A ballot on R1. `more` is any other fields.
-fn ballot_by(member: Str, vote: Str, on: Str = "2026-05-10", more: Str = "") -> Text {
-  entry("ballot", "\"report\":\"R1\",\"member\":\"{member}\",\"vote\":\"{vote}\"{more}", on)
-}
-
-// The line that ends standard error when an entry was refused after the standing's day.
-fn day_hint(standing: Str, latest: Str) -> Text {
-  "bird-rounds: the standing is for {standing}, so use --on {latest} "
-    + "to see the day of the latest refused entry\n"
 }
 
 fn history_of(lines: [Written]) -> Text { lines.map(line => line.text).join("\n") }
@@ -183,7 +121,7 @@ test "refused entries change nothing in the standing, and each is named" (seed: 
   var lines = written
   for _ in 0..rng.below(3) {
     day = ["1962-05-11", "2020-01-01", "2062-05-11"][rng.below(3)]
-    text = evidence_for("unheard of", day).trim()
+    text = evidence("unheard of", on: day).trim()
     lines.insert(rng.below(lines.size + 1), Written {
       date: date(day),
       text,
@@ -194,8 +132,7 @@ test "refused entries change nothing in the standing, and each is named" (seed: 
   counting = lines.filter(line => line.faults.is_empty())
   refused = lines.size - counting.size
   command = ["rules -", "rules - --json"][rng.below(2)]
-  with_tool(() => {
-    scenarios.write_file("rules", json.encode(rules))
+  with_rules(json.encode(rules), () => {
     ran = run_command(command, input: history_of(lines))
     if counting.map(line => line.date).max() is some(day) {
       expect run_command("{command} --on {day}", input: history_of(counting))
@@ -224,13 +161,11 @@ test "refused entries change nothing in the standing, and each is named" (seed: 
   })
 }
 
-fn owed(output: Str, person: Str) -> Text? { (try row(output, "Votes owed", person)).last() }
-
 test "a sighting with no observer, or a ballot for round 0, can't be read" with scenarios {
-  with_example_rules(() => {
-    expect run_command("rules -", input: sighted("R1", "Hoopoe").replace(`"Ed"`, ""))
+  with_rules(example_rules(), () => {
+    expect run_command("rules -", input: sightings("R1", observers: ""))
       == failure("line 1: a sighting needs an observer")
-    entries = sighted("R1", "Hoopoe") + ballot_by("Ann", "accept", more: `,"round":0`)
+    entries = sightings("R1") + ballots("R1", :accept, "Ann", on: "2026-05-10", round: 0)
     expect run_command("rules -", input: entries) == failure(`line 2: "round": must be at least 1`)
   })
 }

@@ -160,7 +160,7 @@ test "rules that spell one name with two marks name it twice" with scenarios {
     ("Cetti's Warbler", "Ross\u{2019}s Gull", "species"),
     ("Cetti's Warbler", "Black\u{2010}winged Stilt", "species"),
   )
-  with_rules(changed(marked_rules, from, to), history: history_json, () => {
+  with_rules(changed(marked_rules, from, to), history_json, () => {
     expect run_command("rules history") == failure("rules: a {kind} is named twice")
   })
 }
