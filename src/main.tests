@@ -2,10 +2,10 @@
 // committee's rules are in command_tests/, with a file for each subject.
 import random
 import server/scenarios { CommandResult, run_command, start_command }
-import ./agreement { Written, random_history }
 import ./command_tests/entries { ballots, evidence, sightings }
 import ./command_tests/running { day_hint, example_rules, failure }
 import ./fixtures { date, history_json, rules_json }
+import ./random_tests/generator { Written, random_history }
 
 // Gives the scene a machine with the command on it, and files called rules and history.
 pub fn with_rules(rules: Str, history: Str = "", scene: fn()) {

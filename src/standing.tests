@@ -1,6 +1,6 @@
 import json
 import random
-import ./agreement { random_history }
+import ./random_tests/generator { random_history }
 import ./history
 import ./rules { Rules }
 import ./events { Event, SameBird }

@@ -1,10 +1,10 @@
 // A slow model of the rules in README.md and NOTES.md, which shares no logic with the library. It
 // looks at every round after every event and on every day, and writes down each day's review list.
 import time { Date }
-import ./listings { Change }
-import ./refusals { Refusal }
-import ./reports { Ending, Status }
-import ./rules { Tally }
+import ../listings { Change }
+import ../refusals { Refusal }
+import ../reports { Ending, Status }
+import ../rules { Tally }
 
 pub data ModelRound { ended: Date, tally: Tally?, ending: Ending, missed_by: List<Int> }
 
