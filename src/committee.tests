@@ -1,12 +1,6 @@
 import ./events { DifferentBird, Evidence, Membership, Recusal, SameBird }
-import ./fixtures { ballot, date, name, name_list, sample_rules, sighting }
+import ./fixtures { ballot, committee_with, date, name, name_list, sighting }
 import ./reports { Status, Vote }
-
-fn committee_with(events: [Event]) -> Committee {
-  var committee = Committee.new(sample_rules(), date("2020-05-01"))
-  for event in events { committee.apply(event) }
-  committee
-}
 
 fn Committee.vote(edit self, id: Str, members: Str = "Ann Bo Cy", vote: Vote = :accept) {
   for member in members.words() { @apply(ballot(id, member, vote)) }

@@ -1,6 +1,7 @@
 // Short ways to write the values that tests need.
 import json
 import time { Date }
+import ./committee { Committee }
 import ./events { Ballot, Event, Sighting }
 import ./names { Name }
 import ./reports { Vote }
@@ -53,4 +54,11 @@ pub fn sighting(id: Str, observers: Str, species: Str = "Smew", seen: Str = "202
 
 pub fn ballot(id: Str, member: Str, vote: Vote = :accept) -> Event {
   :ballot(Ballot { report: name(id), member: name(member), vote })
+}
+
+// A committee with the sample rules, which has taken these events on 1 May 2020.
+pub fn committee_with(events: [Event]) -> Committee {
+  var committee = Committee.new(sample_rules(), date("2020-05-01"))
+  for event in events { committee.apply(event) }
+  committee
 }

@@ -6,8 +6,8 @@ import ../reports { Round }
 import ../standing { OpenRound, ReportStanding, SpeciesStanding, Standing, VotesOwed }
 import ../typing { Typist }
 import ./generator {
-  Written, interleaved, pass_time, person, random_days, random_event, random_model, random_pace,
-  report_id, rules_of, species_name,
+  Written, history_of, interleaved, pass_time, person, random_days, random_event, random_model,
+  random_pace, report_id, rules_of, species_name,
 }
 import ./model { Model, ModelRound }
 
@@ -126,7 +126,7 @@ test "a jumbled history, read and replayed up to a day, agrees with the model" (
   }
 
   lines = interleaved(days, edit rng)
-  entries = history.parse(lines.map(line => line.text).join("\n"))
+  entries = history.parse(history_of(lines))
   replay = history.replay(rules, entries, model.today)
   expect_agreement(Standing.of(replay.committee), model, typist)
 

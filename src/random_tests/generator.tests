@@ -218,3 +218,5 @@ pub fn random_history(steps: Int, edit rng: Rng) -> (Rules, List<Written>) {
   days = random_days(steps, edit model, edit rng, edit typist)
   (rules, interleaved(days, edit rng))
 }
+
+pub fn history_of(lines: [Written]) -> Text { lines.map(line => line.text).join("\n") }
