@@ -19,6 +19,20 @@ proof fn same_eligible(now: Species, earlier: Species, sitting: Sitting) {
   }
 }
 
+// Another report of the same bird can go by this one's panel.
+proof fn bird_shares_panel(now: Species, other: Int, earlier: Species, at: Int, sitting: Sitting) {
+  require now.has_same_conflicts_and_evidence(earlier)
+  require 0 <= other < earlier.reports.size
+  require earlier.birds.labels.get(at) == earlier.birds.labels.get(other)
+
+  spec members = earlier.impartial(at, sitting.members)
+  spec reserves = earlier.impartial(at, sitting.reserves)
+  claim now.eligible(other, sitting) == earlier.reports[other].eligible(members, reserves)
+
+  same_eligible(now, earlier, sitting)
+  same_panel(earlier, other, earlier, at, sitting)
+}
+
 // Changing a report's ballots and then settling it is one step of the rules of a round.
 proof fn follows_in_one_step(
   now: Species,

@@ -15,6 +15,7 @@ fn Species.settle_bird(edit self, at: Int, sitting: Sitting) {
 
   panel = @panel(at, sitting)
   same_bird = @birds.reports_with(at)
+  prove 0 <= at < @reports.size
   for done, other in same_bird {
     invariant @has_same_conflicts_and_evidence(old self)
     invariant every index, earlier in old @reports {
@@ -35,16 +36,12 @@ fn Species.settle_bird(edit self, at: Int, sitting: Sitting) {
     @reports[other].settle(panel, sitting.voting, @today)
   }
 
-  // They do share that panel. Without the last four steps, this takes over a minute to prove.
-  prove every other in same_bird {
-    @eligible(other, sitting) == (old @reports)[other].eligible(panel.members, panel.reserves)
+  prove every other, earlier in old @reports {
+    if @birds.are_same(at, other) {
+      @eligible(other, sitting) == earlier.eligible(panel.members, panel.reserves)
+    }
   } by {
-    prove every person: Name { @saw_bird(other, person) == (old self).saw_bird(at, person) }
-    same_panel(self, other, old self, at, sitting)
-    prove @impartial(other, sitting.members) == panel.members
-    prove @impartial(other, sitting.reserves) == panel.reserves
-    prove @reports[other].observers == (old @reports)[other].observers
-    prove @reports[other].recused == (old @reports)[other].recused
+    bird_shares_panel(self, other, old self, at, sitting)
   }
 
   @has_news = true
