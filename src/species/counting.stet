@@ -52,10 +52,8 @@ spec data Years { first: Int, last: Int? }
 // Each bird counts once, for the first of its reports that counts.
 spec fn birds_in(reports: [Report], birds: Birds, years: Years, counting: Counting) -> Int {
   // A report that's rejected, or still being voted on, never adds to a count.
-  claim 0
-    <= result
-    <= reports.count(report => report.status is not :voting | :rejected)
-    <= reports.size
+  spec good_reports = reports.count(report => report.status is not :voting | :rejected)
+  claim 0 <= result <= good_reports <= reports.size
 
   range_list(0, reports.size).count(at => stands_for_bird(reports, birds, at, years, counting))
 }
