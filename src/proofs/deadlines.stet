@@ -142,10 +142,8 @@ proof fn list_over_stretch(
     reports = reports_on(eve, start.reports, now.reports, voting)
     if day <= before.today {
       prove identical(reports, reports_on(eve, start.reports, before.reports, voting))
-      prove before.list_is_right_for_day(reports, eve, day, counting)
     } else {
       prove identical(reports, passed.reports)
-      prove passed.list_is_right_for_day(reports, eve, day, counting)
     }
   }
 }

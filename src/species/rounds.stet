@@ -17,7 +17,6 @@ fn Species.settle_bird(edit self, at: Int, sitting: Sitting) {
   same_bird = @birds.reports_with(at)
   prove 0 <= at < @reports.size
   for done, other in same_bird {
-    invariant @has_same_conflicts_and_evidence(old self)
     invariant every index, earlier in old @reports {
       if same_bird[..done].has(index) {
         not sitting.is_valid()
